@@ -1,0 +1,15 @@
+// A recording, and the units that times in it are counted in.
+
+pub const min_rate = 1000
+pub const max_rate = 1_000_000
+
+// Samples per second.
+pub type Rate = Int where min_rate <= it <= max_rate
+
+// A position or a length in samples. A WAV file can't hold more than this.
+pub type Samples = Int where 0 <= it <= 0xffff_ffff
+
+pub data Recording { rate: Rate, samples: List<i16> } where samples.size <= 0xffff_ffff
+
+// Returns how many whole samples there are in that many milliseconds.
+pub fn samples_in(milliseconds: u16, rate: Rate) -> Samples { Int(milliseconds) * rate / 1000 }

@@ -1,0 +1,143 @@
+// Reads the common kinds of WAV file, and writes 16-bit mono ones.
+must not panic
+
+import ./audio { Rate, Recording }
+
+pub table Problem  | message: Str {
+  not_wav          | "it isn't a WAV file"
+  truncated        | "the WAV file is cut short"
+  bad_header       | "the WAV file's header is damaged"
+  unknown_encoding | "its samples aren't PCM of 8 to 32 bits, or floats of 32 or 64"
+  bad_rate         | "its sample rate isn't from 1,000 to 1,000,000 Hz"
+  not_a_number     | "one of its samples isn't a number"
+}
+
+type Encoding = pcm8 | pcm16 | pcm24 | pcm32 | float32 | float64
+type Channels = Int where 1 <= it <= 0xffff
+type Format { encoding: Encoding, channels: Channels, rate: Rate }
+
+const pcm_tag = 1
+const float_tag = 3
+const extensible_tag = 0xfffe
+
+// A program that writes to a pipe can't go back to fill in a size, so it leaves this.
+const unknown_size = 0xffff_ffff
+
+// Mixes the channels down to one, with 16 bits a sample.
+pub fn decode(file: [u8]) -> Recording fails Problem {
+  if not file.starts_with("RIFF") or file.slice(8, 12) != "WAVE".bytes { fail :not_wav }
+
+  var format: Format? = none, rest = file[12..]
+  loop {
+    size = Int(rest.le32(4) else fail :truncated)
+    name = rest[..4]
+    is_open_ended = name == "data".bytes and size == unknown_size
+    body = (if is_open_ended { rest[8..] } else { rest.slice(8, 8 + size) else fail :truncated })
+    if name == "data".bytes { return read_samples(body, format else fail :bad_header) }
+    if name == "fmt ".bytes { format = read_format(body) }
+
+    // Chunks are padded to an even size.
+    rest = rest.slice(8 + size + size % 2, rest.size) else fail :truncated
+  }
+}
+
+fn read_format(chunk: [u8]) -> Format fails Problem {
+  if chunk.size < 16 { fail :bad_header }
+  var tag = chunk.load_le16(0)
+  if tag == extensible_tag { tag = chunk.le16(24) else fail :bad_header }
+  bits = Int(chunk.load_le16(14))
+  encoding: Encoding = match (tag, bits) {
+    (wav.pcm_tag, 8) => :pcm8
+    (wav.pcm_tag, 16) => :pcm16
+    (wav.pcm_tag, 24) => :pcm24
+    (wav.pcm_tag, 32) => :pcm32
+    (wav.float_tag, 32) => :float32
+    (wav.float_tag, 64) => :float64
+    else => fail :unknown_encoding
+  }
+
+  channels = Channels.of(chunk.load_le16(2)) else fail :bad_header
+  if chunk.load_le16(12) != channels * bits / 8 { fail :bad_header }
+  Format { encoding, channels, rate: Rate.of(chunk.load_le32(4)) else fail :bad_rate }
+}
+
+fn read_samples(bytes: [u8], format: Format) -> Recording fails Problem {
+  if bytes.size > 0xffff_ffff { fail :bad_header }
+  channels = format.channels
+  samples = match format.encoding {
+    :pcm8 => mix_down<1>(bytes, channels, b => i16((Int(b[0]) - 128) * 256))
+    :pcm16 => mix_down<2>(bytes, channels, b => i16.wrap(b.load_le16(0)))
+    :pcm24 => mix_down<3>(bytes, channels, b => i16.wrap(b.load_le16(1)))
+    :pcm32 => mix_down<4>(bytes, channels, b => i16.wrap(b.load_le16(2)))
+    :float32 => mix_down<4>(bytes, channels, b => from_float(F32.from_bits(b.load_le32(0))))
+    :float64 => mix_down<8>(bytes, channels, b => from_float(F64.from_bits(b.load_le64(0))))
+  }
+
+  Recording { rate: format.rate, samples }
+}
+
+// Returns the mean of each frame's samples, which have `width` bytes each.
+inline fn mix_down<width>(
+  bytes: [u8],
+  channels: Channels,
+  read: fn([u8; width]) -> i16 fails Problem,
+) -> List<i16> fails Problem {
+  require 1 <= width <= 8
+
+  frame_size = channels * width
+  if bytes.size % frame_size != 0 { fail :truncated }
+  var samples = List.filled(bytes.size / frame_size, i16(0))
+  for i, edit sample in samples {
+    frame = bytes[i * frame_size..(i + 1) * frame_size]
+    var total = 0
+    for channel in 0..channels {
+      invariant -32_768 * channel <= total <= 32_767 * channel
+
+      var one = [u8(0); width]
+      one.copy_from(frame[channel * width..(channel + 1) * width])
+      total += read(one)
+    }
+
+    // Dividing by a constant is much faster, and nearly every file is mono or stereo.
+    sample = i16(match channels {
+      1 => total
+      2 => total / 2
+      else => total / channels
+    })
+  }
+
+  samples
+}
+
+// A float may go past full scale, and is then clipped.
+fn from_float(value: F64) -> i16 fails Problem {
+  if value.is_nan() { fail :not_a_number }
+  i16((value * 32_768.0).to_int_clamped(-32_768, 32_767))
+}
+
+// The most samples that fit in a 16-bit file, whose size after its first 8 bytes has to fit a u32.
+pub const max_length = (0xffff_ffff - 36) / 2
+pub type Length = Int where 0 <= it <= max_length
+
+// Returns the start of a 16-bit mono file, which that many samples have to follow.
+pub fn header(rate: Rate, length: Length) -> List<u8> {
+  var out = copy "RIFF".bytes
+  out.put_le32(u32(36 + 2 * length))
+  out.extend("WAVEfmt ")
+  out.put_le32(16)
+  out.put_le16(pcm_tag)
+  out.put_le16(1)  // channels
+  out.put_le32(u32(rate))
+  out.put_le32(u32(2 * rate))  // bytes per second
+  out.put_le16(2)              // bytes per frame
+  out.put_le16(16)             // bits per sample
+  out.extend("data")
+  out.put_le32(u32(2 * length))
+  out
+}
+
+pub fn sample_bytes(samples: [i16]) -> List<u8> {
+  var out = List.filled(2 * samples.size, u8(0))
+  for i, sample in samples { out.store_le16(2 * i, u16.wrap(sample)) }
+  out
+}

@@ -1,0 +1,59 @@
+fn chunk(name: Str, body: [u8]) -> List<u8> {
+  concat([name, u32(body.size).le_bytes(), body, List.filled(body.size % 2, u8(0))])
+}
+
+fn format_body(tag: u16, channels: u16, bits: u16, rate: u32 = 8000) -> List<u8> {
+  var body = List<u8>()
+  body.put_le16(tag)
+  body.put_le16(channels)
+  body.put_le32(rate)
+  body.put_le32(0)
+  body.put_le16(channels * bits / 8)
+  body.put_le16(bits)
+  body
+}
+
+fn riff(chunks: [List<u8>]) -> List<u8> { concat(["RIFF....WAVE", chunks.flat_map(c => c)]) }
+
+fn samples_of(format: [u8], bytes: [u8]) -> List<i16> {
+  decode(riff([chunk("fmt ", format), chunk("data", bytes)])).samples
+}
+
+test "reads back what it wrote" (rate: Rate, samples: List<i16>) {
+  expect decode(header(rate, samples.size) + sample_bytes(samples)) == Recording { rate, samples }
+}
+
+test "each encoding is scaled to 16 bits" {
+  expect samples_of(format_body(1, 1, 8), [0, 128, 255]) == [-32_768, 0, 32_512]
+  expect samples_of(format_body(1, 1, 24), [9, 0x34, 0x12, 0, 0, 0x80]) == [0x1234, -32_768]
+  expect samples_of(format_body(1, 1, 32), [9, 9, 0xfe, 0xff]) == [-2]
+  expect samples_of(format_body(3, 1, 32), F32(-0.5).bits().le_bytes()) == [-16_384]
+  expect samples_of(format_body(3, 1, 64), F64(7.0).bits().le_bytes()) == [32_767]
+
+  extensible = format_body(0xfffe, 1, 16) + [22, 0, 16, 0, 4, 0, 0, 0, 1, 0]
+  expect samples_of(extensible, [5, 0]) == [5]
+}
+
+test "channels are averaged" {
+  expect samples_of(format_body(1, 2, 16), sample_bytes([10, 20, 32_767, 32_767])) == [15, 32_767]
+  expect samples_of(format_body(1, 3, 16), sample_bytes([-3, -6, -9])) == [-6]
+}
+
+test "other chunks are skipped, and the data's size may be unknown" {
+  format = chunk("fmt ", format_body(1, 1, 16))
+  expect decode(riff([chunk("LIST", "odd"), format, chunk("data", [7, 0])])).samples == [7]
+  expect decode(riff([format, concat(["data", [255, 255, 255, 255, 7, 0]])])).samples == [7]
+}
+
+test "a file that can't be used is refused, with the reason" {
+  expect decode("ID3") fails :not_wav
+  expect decode(riff([chunk("data", [0, 0])])) fails :bad_header
+  expect samples_of(format_body(1, 0, 16), []) fails :bad_header
+  expect samples_of(format_body(2, 1, 4), []) fails :unknown_encoding
+  expect samples_of(format_body(1, 1, 16, rate: 999), []) fails :bad_rate
+  expect samples_of(format_body(1, 2, 16), [0, 0]) fails :truncated
+  expect samples_of(format_body(3, 1, 32), [0, 0, 0xc0, 0x7f]) fails :not_a_number
+
+  file = header(8000, 2) + sample_bytes([1, 2])
+  for size in 12..file.size { expect decode(file[..size]) fails :truncated }
+}
