@@ -4,13 +4,9 @@
 // beat. A first pass finds the moments at which the bands grow louder, to the nearest hop of 5 ms.
 // A second looks around each of those for the sample at which the quiet gives way to the loud.
 import arrays
-import math { pi }
 import parallel
 import ./audio { Rate, Recording, Samples }
-
-const bands = 4
-const band_centers: [F64; bands] = [250.0, 700.0, 2000.0, 5500.0]
-type PerBand = [F32; bands]
+import ./filters { Filters, PerBand, RunningFilters, bands }
 
 const hop_ms = 5
 const window_hops = 4     // Loudness is compared over this many hops, before and after a moment.
@@ -23,21 +19,20 @@ const look_back_hops = 2
 // Peaks are further apart than this, so the stretches that are searched never overlap.
 const gap_hops = look_back_hops + window_hops
 
-// Added to each band's power, so that a few stray bits in digital silence aren't a beat.
-const power_floor: F32 = 4.0
-
-// Returns the starts in rising order. A beat has to grow louder by `min_rise` decibels, averaged
-// over the bands.
+// Returns the starts in rising order. A beat has to grow louder by `min_rise` decibels.
 pub fn find(recording: Recording, min_rise: F64) -> List<Samples> {
-  filters = Filters(recording.rate)
+  bank = Filters(recording.rate)
   hop = audio.samples_in(hop_ms, recording.rate)
-  envelope = Envelope.measure(recording.samples, filters, hop)
-  rises = parallel.filled_by(envelope.powers.size, at => envelope.step_at(at).decibels())
+  envelope = Envelope.measure(recording.samples, bank, hop)
+  rises = parallel.filled_by(envelope.powers.size, at => {
+    envelope.step_at(at).decibels(recording.rate)
+  })
+
   peaks = find_peaks(rises, F32(min_rise))
   parallel.map(peaks, peak => {
     from = max(peak - look_back_hops, 0) * hop
     to = min((peak + window_hops) * hop, recording.samples.size)
-    Samples(exact_start(recording.samples, filters, from, to, envelope.step_at(peak)))
+    Samples(exact_start(recording.samples, bank, from, to, envelope.step_at(peak)))
   })
 }
 
@@ -57,18 +52,18 @@ fn find_peaks(rises: [F32], min_rise: F32) -> List<Size> {
 // Returns the likeliest sample in from..to for the step to happen on, if the sound is noise of one
 // power before it and of another after. That's where the running total of the evidence for the
 // louder power is lowest.
-fn exact_start(samples: [i16], filters: Filters, from: Size, to: Size, step: Step) -> Size {
+fn exact_start(samples: [i16], bank: Filters, from: Size, to: Size, step: Step) -> Size {
   var slope = [F32(0); bands], toll = F32(0)
   for band in 0..bands {
     if step.after[band] <= step.before[band] { continue }
 
     // A wider band has more independent samples, so its evidence counts for more.
-    weight = filters.gain[band]
+    weight = bank.width(band)
     slope[band] = weight * (1.0 / step.before[band] - 1.0 / step.after[band])
     toll += weight * (step.after[band] / step.before[band]).ln()
   }
 
-  var running = RunningFilters.at(samples, filters, from)
+  var running = RunningFilters.at(samples, bank, from)
   var total = F64(0), lowest = F64(0), start = from
   for at in from..to {
     if total < lowest { (lowest, start) = (total, at) }
@@ -85,9 +80,12 @@ fn exact_start(samples: [i16], filters: Filters, from: Size, to: Size, step: Ste
 // Each band's mean power just before a moment, and just after it.
 type Step { before: PerBand, after: PerBand }
 
-fn Step.decibels(self) -> F32 {
-  var ratio = F64(1)
-  for band in 0..bands { ratio *= @after[band] / @before[band] }
+// The mean rise of all the bands, or of the upper two if that's more. A whistle drowns the lower
+// ones. Narrow bands waver too much to be trusted by themselves, and at a low rate all are narrow.
+fn Step.decibels(self, rate: Rate) -> F32 {
+  lower = F64(@after[0] / @before[0]) * (@after[1] / @before[1])
+  upper = F64(@after[2] / @before[2]) * (@after[3] / @before[3])
+  ratio = upper * if filters.has_room_for_all(rate) { max(lower, upper) } else { lower }
   F32(10.0 * ratio.log10() / F64(bands))
 }
 
@@ -96,16 +94,16 @@ type Envelope {
   background: PerBand,    // stands for the hops before the recording began
 }
 
-fn Envelope.measure(samples: [i16], filters: Filters, hop: Size) -> Envelope {
+fn Envelope.measure(samples: [i16], bank: Filters, hop: Size) -> Envelope {
   var powers = List.filled(samples.size / hop, [F32(0); bands])
   powers.parallel_chunks(hops_per_task, (first, edit part) => {
-    var running = RunningFilters.at(samples, filters, first * hop)
+    var running = RunningFilters.at(samples, bank, first * hop)
     for i, edit power in part { power = running.mean_power(samples.chunk(first + i, hop)) }
   })
 
   // With silence there instead, any recording with some hiss would begin with a beat.
   lead_in = powers.first_items(lead_in_hops).chunks(window_hops).map(window => mean_of(window))
-  background = lead_in.min_by(power => power.sum(p => p.ln())) else [power_floor; bands]
+  background = lead_in.min_by(power => power.sum(p => p.ln())) else [filters.power_floor; bands]
   Envelope { powers, background }
 }
 
@@ -126,65 +124,4 @@ fn mean_of(powers: [PerBand]) -> PerBand {
   }
 
   arrays.map(total, sum => sum / F32(powers.size))
-}
-
-// A second-order band-pass filter for each band.
-type Filters { gain: PerBand, feedback1: PerBand, feedback2: PerBand, settling_time: Size }
-
-fn Filters.new(rate: Rate) -> Filters {
-  var gain = [F32(0); bands], feedback1 = gain, feedback2 = gain
-  for band, center in band_centers {
-    angle = 2.0 * pi * min(center / F64(rate), 0.35)
-    width = angle.sin() / 2.0
-    gain[band] = F32(width / (1.0 + width))
-    feedback1[band] = F32(2.0 * angle.cos() / (1.0 + width))
-    feedback2[band] = F32((width - 1.0) / (1.0 + width))
-  }
-
-  Filters { gain, feedback1, feedback2, settling_time: audio.samples_in(20, rate) }
-}
-
-type RunningFilters {
-  filters: Filters,
-  offset: F32,  // taken from each sample, so that a DC offset doesn't jolt the filters at the start
-  state1: PerBand = [0.0; bands],
-  state2: PerBand = [0.0; bands],
-}
-
-// Returns filters that are ready for the sample at `position`.
-fn RunningFilters.at(samples: [i16], filters: Filters, position: Size) -> RunningFilters {
-  from = max(position - filters.settling_time, 0)
-  var running = RunningFilters { filters, offset: F32(samples[from]) }
-  for sample in samples[from..position] { _ = running.next(sample) }
-  running
-}
-
-inline fn RunningFilters.next(edit self, sample: i16) -> PerBand {
-  input = F32(sample) - @offset
-  var output = [F32(0); bands]
-  for band in 0..bands {
-    scaled = @filters.gain[band] * input
-    output[band] = scaled + @state1[band]
-    @state1[band] = @filters.feedback1[band] * output[band] + @state2[band]
-    @state2[band] = @filters.feedback2[band] * output[band] - scaled
-  }
-
-  output
-}
-
-simd fn RunningFilters.mean_power(edit self, samples: [i16]) -> PerBand {
-  var total = [F32(0); bands]
-  for sample in samples {
-    output = @next(sample)
-    for band in 0..bands { total[band] += output[band] * output[band] }
-  }
-
-  // In silence the state would sink into subnormal floats, which are many times slower.
-  for band in 0..bands {
-    if @state1[band].abs() + @state2[band].abs() < 1e-6 {
-      (@state1[band], @state2[band]) = (0.0, 0.0)
-    }
-  }
-
-  arrays.map(total, sum => sum / F32(samples.size) + power_floor)
 }

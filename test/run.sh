@@ -6,6 +6,6 @@ python3 -B "$(dirname "$0")/locomotive.py" engine.wav > made
 
 "$PROGRAM" beats engine.wav | tail -n +2 | cut -f1 > found
 
-# Away from the whistle, every beat is found to within five samples, and nothing else is.
-for list in made found; do awk '$1 < 20 * 44100 || $1 > 21.5 * 44100' $list > $list.clear; done
-paste made.clear found.clear | awk 'NF != 2 || ($1 - $2) ^ 2 > 25 { print "made, found:", $0; exit 1 }'
+# Every beat is found to within five samples. The only other start is the whistle's, at 20 s.
+awk '$1 < 20 * 44100 || $1 > 20.05 * 44100' found | paste made - |
+  awk 'NF != 2 || ($1 - $2) ^ 2 > 25 { print "made, found:", $0; exit 1 }'
