@@ -1,0 +1,78 @@
+import ./sketch { Sketch }
+
+fn small_chip() -> Chip {
+  Chip {
+    rate: 8000,
+    length: 1000,
+    examples: [Sound { length: 5, stride: 2, codes: [1, 2, 3] }],
+    passages: [Passage { start: 7, sound: Sound { length: 1, stride: 1, codes: [9] } }],
+    score: [Cue { start: 0, example: 0, gain: 128 }, Cue { start: 300, example: 0, gain: 100 }],
+  }
+}
+
+fn with_checksum(body: [u8]) -> List<u8> { concat([body, crc.crc32(0, body).le_bytes()]) }
+
+fn small_body() -> List<u8> {
+  concat([
+    "CHUF",
+    [1, 0x40, 0x1f, 0, 0, 0xe8, 3, 0, 0, 1, 0, 1, 0, 0, 0, 2, 0, 0, 0],
+    [5, 0, 0, 0, 2, 1, 2, 3],
+    [7, 0, 0, 0, 1, 0, 0, 0, 1, 9],
+    [0, 0, 128, 0xac, 2, 0, 100],
+  ])
+}
+
+test "the format, worked by hand" { expect encode(small_chip()) == with_checksum(small_body()) }
+
+test "reads back what it wrote" (sketch: Sketch, spread: u16) {
+  contents = sketch.chip(spread)
+  expect decode(encode(contents)) == contents
+}
+
+test "the parts' sizes add up to the image's" (sketch: Sketch, spread: u16) {
+  contents = sketch.chip(spread)
+  expect encode(contents).size
+    == frame_size
+      + contents.examples.sum(sound => example_size(sound.length, sound.stride))
+      + contents.passages.sum(passage => passage_size(passage.sound.length, passage.sound.stride))
+      + score_size(contents.score.map(cue => cue.start))
+}
+
+test "a gap's size is right at each edge" {
+  for bits in [7, 14, 21, 28] {
+    for gap in [(1 << bits) - 1, 1 << bits] {
+      var written = List<u8>()
+      leb128.put(edit written, u64(gap))
+      expect score_size([gap]) == written.size + 2
+    }
+  }
+}
+
+test "a flipped bit or a missing end is always noticed" {
+  bytes = encode(small_chip())
+  for at in 0..bytes.size {
+    expect decode(bytes[..at]) fails _
+    for bit in 0..8 {
+      var damaged = copy bytes
+      damaged[at] ^= u8(1) << bit
+      expect decode(damaged) fails _
+    }
+  }
+}
+
+table Flaw         | at: Size | byte: u8 {
+  rate_too_low     | 6        | 0
+  cue_past_end     | 10       | 0
+  too_many_cues    | 22       | 255
+  bytes_left_over  | 19       | 1
+  stride_of_zero   | 27       | 0
+  passage_past_end | 32       | 4
+  empty_passage    | 35       | 0
+  unknown_example  | 42       | 1
+}
+
+test "an impossible image is refused, even with the right checksum" (flaw: Flaw) {
+  var body = small_body()
+  body[flaw.at] = flaw.byte
+  expect decode(with_checksum(body)) fails :malformed
+}
