@@ -1,0 +1,103 @@
+import ./chip { Cue, Passage }
+import ./sketch { Sketch }
+
+pub fn played(contents: Chip, speed: Speed = 100) -> List<i16> {
+  var all = List<i16>()
+  play(contents, schedule(contents, speed), block => all.extend(block))
+  all
+}
+
+fn plain_sound_at(sound: Sound, age: Int) -> Int {
+  here = Int(mulaw.expand(sound.codes[age / sound.stride]))
+  next = Int(mulaw.expand(sound.codes[min(age / sound.stride + 1, sound.codes.size - 1)]))
+  here + (next - here) * (age % sound.stride) / sound.stride
+}
+
+// Works out the output with no schedule, blocks or table of gains.
+fn plain_mix(contents: Chip, speed: Int) -> List<i16> {
+  var length = (contents.length * 100).ceil_div(speed)
+  var beats = Map<Int, Int>(), passages = Map<Int, Int>()
+  for passage in contents.passages {
+    for age in 0..passage.sound.length {
+      at = passage.start * 100 / speed + age
+      passages.get_or_insert(at, 0) += plain_sound_at(passage.sound, age)
+      length = max(length, at + 1)
+    }
+  }
+
+  fade = contents.rate / 50
+  for i, cue in contents.score {
+    sound = contents.examples[cue.example]
+    start = cue.start * 100 / speed
+    next = if i + 1 < contents.score.size {
+      contents.score[i + 1].start * 100 / speed
+    } else {
+      1 << 50
+    }
+
+    lasts = min(sound.length, next - start + fade)
+    mantissa =
+      (16_384.0 * F64(2).pow(F64(cue.gain % 16) / 16.0)).round().to_int() else panic("finite")
+    for age in 0..lasts {
+      loud = (plain_sound_at(sound, age) * mantissa * (1 << (cue.gain / 16))).floor_div(1 << 22)
+      beats.get_or_insert(start + age, 0) += loud * min(lasts - age, fade) / fade
+    }
+  }
+
+  List.filled_by(
+    length,
+    at => i16((passages.get(at) else beats.get(at) else 0).clamp(-32_768, 32_767)),
+  )
+}
+
+type SomeSpeed = Int where 30 <= it <= 400
+
+test "matches a plain mixer" (sketch: Sketch, speed: SomeSpeed) {
+  expect played(sketch.chip(), speed) == plain_mix(sketch.chip(), speed)
+}
+
+fn ramp(length: Samples) -> Sound {
+  Sound { length, stride: 1, codes: List.filled_by(length, i => u8(160 + i % 80)) }
+}
+
+fn engine() -> Chip {
+  Chip {
+    rate: 8000,
+    length: 40_000,
+    examples: [ramp(900), ramp(20_000)],
+    passages: [
+      Passage { start: 32_000, sound: ramp(3000) },
+      Passage { start: 36_000, sound: ramp(4000) },
+    ],
+    score: [
+      Cue { start: 3, example: 0, gain: 128 },
+      Cue { start: 16_001, example: 0, gain: 112 },
+      Cue { start: 31_000, example: 1, gain: 255 },
+      Cue { start: 33_000, example: 1, gain: 128 },
+    ],
+  }
+}
+
+test "matches a plain mixer across blocks" {
+  speed = each(49, 100, 101, 333, 10_000)
+  expect played(engine(), speed) == plain_mix(engine(), speed)
+}
+
+test "a beat starts on its sample, with the same waveform at any speed" {
+  (speed, start) = each((100, 16_001), (50, 32_002), (200, 8000), (130, 12_308))
+  output = played(engine(), speed)
+  expect output[start - 1] == 0
+  expect output[start..start + 700] == expand(ramp(700)).map(sample => sample / 2)
+}
+
+test "a passage is heard whole and alone, and then the beats come back" {
+  (speed, start) = each((100, 32_000), (50, 64_000), (125, 25_600))
+  output = played(engine(), speed)
+  expect output[start..start + 3000] == expand(ramp(3000))
+  expect output[start + 3000] != 0
+}
+
+test "the output is as long as the wheels take, or until the last passage ends" {
+  expect [1, 50, 100, 200].map(speed => schedule(engine(), speed).length)
+    == [4_000_000, 80_000, 40_000, 22_000]
+}
