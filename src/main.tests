@@ -1,5 +1,6 @@
 // These tests run the real main on a simulated machine.
-import server/scenarios { CommandResult, run_command, write_file }
+import server/scenarios { CommandResult, read_file_bytes, run_command, write_file }
+import ./chip { Cue, Passage, Sound }
 import ./locomotive { Track }
 
 fn wav_file(recording: Recording) -> List<u8> {
@@ -15,9 +16,24 @@ fn engine() -> Recording {
   track.recording()
 }
 
+fn small_chip() -> Chip {
+  Chip {
+    rate: 1000,
+    length: 60,
+    examples: [Sound { length: 24, stride: 12, codes: [0xef, 0xef] }],
+    passages: [Passage { start: 30, sound: Sound { length: 2, stride: 1, codes: [0xfe, 0x7e] } }],
+    score: [Cue { start: 2, example: 0, gain: 128 }, Cue { start: 50, example: 0, gain: 144 }],
+  }
+}
+
+fn saved_samples(name: Str) -> List<i16> {
+  wav.decode(read_file_bytes(name) else panic("it was saved")).samples
+}
+
 fn with_tool(scene: fn()) {
   scenarios.run(main, autostart: false, files: [("notes.txt", "not a sound")], () => {
     write_file("in.wav", wav_file(engine()))
+    write_file("small.chip", image.encode(small_chip()))
     scene()
   })
 }
@@ -39,5 +55,52 @@ test "a recording that can't be read is refused" with scenarios {
     expect run_command("beats x.wav") == refusal(2, "x.wav: no such file or folder")
     expect run_command("beats notes.txt") == refusal(2, "notes.txt: it isn't a WAV file")
     expect run_command("beats in.wav --rise 0").exit_code == 2
+  })
+}
+
+test "show prints a summary, or the score" with scenarios {
+  with_tool(() => {
+    expect run_command("show small.chip").stdout.lines() == [
+      "0.060 s at 1000 Hz in 51 bytes",
+      "score: 2 beats, 6 bytes",
+      "example 0: 0.024 s, 7 bytes, for 2 beats",
+      "passage 0: 0.002 s, 11 bytes, from 0.030 s",
+    ]
+
+    expect run_command("show small.chip --score").stdout.lines() == [
+      "sample\tseconds\tsound\tdB",
+      "2\t0.002\texample 0\t0.0",
+      "30\t0.030\tpassage 0\t0.0",
+      "50\t0.050\texample 0\t6.0",
+    ]
+  })
+}
+
+test "play writes a WAV file, at the speed that's asked for" with scenarios {
+  with_tool(() => {
+    expect run_command("play small.chip -o out.wav") == CommandResult {}
+    usual = saved_samples("out.wav")
+    expect usual.size == 60 and usual[..4] == [0, 0, 132, 132] and usual[49..51] == [0, 264]
+    expect usual[29..33] == [0, 8, -8, 0]
+
+    expect run_command("play small.chip -o out.wav --speed 50") == CommandResult {}
+    slow = saved_samples("out.wav")
+    expect slow.size == 120 and slow[3..5] == [0, 132] and slow[59..63] == [0, 8, -8, 0]
+  })
+}
+
+test "play writes nothing when it can't do the job" with scenarios {
+  with_tool(() => {
+    write_file("long.chip", image.encode(Chip { ..small_chip(), length: 30_000_000 }))
+    expect run_command("play long.chip -o out.wav --speed 1")
+      == refusal(1, "at that speed the sound is too long for a WAV file")
+    expect run_command("play in.wav -o out.wav") == refusal(2, "in.wav: it isn't a chip image")
+    expect run_command("play small.chip -o out.wav --speed 0").exit_code == 2
+    expect read_file_bytes("out.wav") is none
+
+    expect run_command("play small.chip -o ./small.chip")
+      == refusal(2, "./small.chip: the output would overwrite the input")
+    expect run_command("play small.chip -o no/out.wav")
+      == refusal(3, "no/out.wav: no such file or folder")
   })
 }

@@ -1,5 +1,7 @@
 // What the commands print.
 import ./audio { Rate, Samples }
+import ./chip { Chip }
+import ./image
 
 // Rounds down to the millisecond.
 pub fn seconds(samples: Samples, rate: Rate) -> Text {
@@ -13,3 +15,49 @@ pub fn starts(positions: [Samples], rate: Rate) -> Text {
   for position in positions { text.add("{position}\t{seconds(position, rate)}\n") }
   text
 }
+
+pub fn summary(contents: Chip, image_size: Size) -> Text {
+  rate = contents.rate
+  score_size = image.score_size(contents.score.map(cue => cue.start))
+  var text = "{seconds(contents.length, rate)} s at {rate} Hz in {image_size} bytes\n"
+  text.add("score: {contents.score.size.with_noun("beat", "beats")}, {score_size} bytes\n")
+  for number, sound in contents.examples {
+    users = contents.score.count(cue => cue.example == number).with_noun("beat", "beats")
+    size = image.example_size(sound.length, sound.stride)
+    text.add("example {number}: {seconds(sound.length, rate)} s, {size} bytes, for {users}\n")
+  }
+
+  for number, passage in contents.passages {
+    sound = passage.sound
+    size = image.passage_size(sound.length, sound.stride)
+    text.add("passage {number}: {seconds(sound.length, rate)} s, {size} bytes, ")
+    text.add("from {seconds(passage.start, rate)} s\n")
+  }
+
+  text
+}
+
+// Lists the beats and the passages together, in order of time.
+pub fn score(contents: Chip) -> Text {
+  var rows = List<(Samples, Text, u8)>()
+  for number, passage in contents.passages {
+    rows.push((passage.start, "passage {number}", chip.unit_gain))
+  }
+
+  for cue in contents.score { rows.push((cue.start, "example {cue.example}", cue.gain)) }
+  rows.sort_by_int(row => row.0)
+
+  var text = "sample\tseconds\tsound\tdB\n"
+  for (start, sound, gain) in rows {
+    text.add("{start}\t{seconds(start, contents.rate)}\t{sound}\t{decibels(gain)}\n")
+  }
+
+  text
+}
+
+fn decibels(gain: u8) -> Text {
+  doublings = F64(Int(gain) - chip.unit_gain) / F64(chip.gain_steps_per_doubling)
+  (20.0 * F64(2).log10() * doublings).to_fixed(1)
+}
+
+expect [u8(0), 128, 144].map(decibels) == ["-48.2", "0.0", "6.0"]
