@@ -1,0 +1,65 @@
+// Cuts stretches out of a recording, at the bank's sample rate.
+import math { pi }
+import ./audio { Rate, Samples }
+import ./chip { Sound, Stride }
+import ./mulaw
+
+pub type BankRate = Int where 4000 <= it <= audio.max_rate
+
+// The samples from `start` up to `end`.
+pub data Span { start: Samples, end: Samples } where start < end
+
+pub fn Span.length(self) -> Samples { @end - @start }
+
+// How many kept samples the low-pass filter reaches on each side.
+const reach = 8
+
+// Where the filter has halved a tone, as a share of the highest frequency that the bank can hold.
+const cutoff = 0.9
+
+pub type Sampler { pub readonly stride: Stride, taps: List<F32> }
+
+// Keeps as few samples as it can, without going below `bank_rate`.
+pub fn Sampler.new(rate: Rate, bank_rate: BankRate) -> Sampler {
+  stride = max(rate / bank_rate, 1)
+  if stride == 1 { return Sampler { stride, taps: [1.0] } }
+
+  // A sinc in a Hann window. It's symmetric, so it doesn't delay the sound.
+  half = reach * stride
+  taps = List.filled_by(2 * half + 1, i => {
+    angle = pi * F64(i - half) / F64(stride)
+    sinc = if i == half { 1.0 } else { (cutoff * angle).sin() / (cutoff * angle) }
+    sinc * (1.0 + (angle / F64(reach)).cos())
+  })
+
+  total = math.sum(taps)
+  Sampler { stride, taps: taps.map(tap => F32(tap / total)) }
+}
+
+// Returns the span's first sample and each stride after it, without the frequencies that are too
+// high for that rate.
+pub simd fn Sampler.thin(self, samples: [i16], span: Span) -> List<F32> {
+  require span.end <= samples.size
+
+  // Beyond its ends, the recording counts as silent.
+  half = @taps.size / 2
+  var padded = List.filled(span.length() + 2 * half, F32(0))
+  from = max(span.start - half, 0)
+  source = samples[from..min(span.end + half, samples.size)]
+  edit target = padded[from - (span.start - half)..][..source.size]
+  for i, sample in source { target[i] = F32(sample) }
+
+  List.filled_by(span.length().ceil_div(@stride), i => {
+    math.dot(@taps, padded[i * @stride..][..@taps.size])
+  })
+}
+
+// Returns the span as the chip stores it.
+pub fn Sampler.sound(self, samples: [i16], span: Span) -> Sound {
+  // The filter can overshoot full scale.
+  codes = @thin(samples, span).map(value => {
+    mulaw.compress(i16(value.round().to_int_clamped(-32_768, 32_767)))
+  })
+
+  Sound { length: span.length(), stride: @stride, codes }
+}
