@@ -1,0 +1,115 @@
+// Groups similar beats, and chooses one of each group to stand for the rest.
+//
+// This is k-medoids with a budget in place of k: it tries to make the sum of each beat's distance
+// from its closest example small, with examples whose sizes add up to no more than the budget.
+import parallel
+import random
+import ./spectrum { Distance, Spectrum, distance }
+
+// New examples are looked for among this many beats, since that takes quadratic time.
+const sample_size = 1024
+const max_rounds = 12
+
+// Returns the position of the example that's closest to the beat.
+pub simd fn closest(beat: Spectrum, examples: [Spectrum]) -> Size {
+  require examples.size > 0
+
+  var best: Size = 0, least = distance(beat, examples[0])
+  for i in 1..examples.size {
+    apart = distance(beat, examples[i])
+    if apart < least { (best, least) = (i, apart) }
+  }
+
+  best
+}
+
+// Returns the positions of at most `max_count` beats, whose sizes add up to no more than `budget`.
+// There are none only if no beat fits.
+pub fn choose(beats: [Spectrum], sizes: [Size], budget: Size, max_count: Size) -> List<Size> {
+  require sizes.size == beats.size, max_count >= 1, sizes.all(size => size >= 1)
+
+  sample = draw_sample(sizes)
+  sampled = sample.map(at => beats[at])
+  first = sample.filter(at => sizes[at] <= budget).min_by(at => total_distance(beats[at], sampled))
+    else return []
+
+  var bank = Bank { chosen: [first], spare: budget - sizes[first] }
+  bank.grow(beats, sizes, sample, max_count)
+  for _ in 0..max_rounds {
+    if not bank.move_to_centers(beats, sizes) { break }
+    bank.grow(beats, sizes, sample, max_count)  // The new examples may have left more room.
+  }
+
+  bank.chosen
+}
+
+// Returns the positions of some beats, and always of the smallest. Taking every nth one could fall
+// in step with the wheels and miss a kind of beat. The fixed seed makes every run alike.
+fn draw_sample(sizes: [Size]) -> List<Size> {
+  var positions = List.filled_by(sizes.size, at => Size(at)), rng = random.new(1)
+  rng.shuffle(edit positions)
+  positions.truncate(sample_size)
+  if sizes.find_min_by(size => size) is some(smallest) { positions.push(smallest) }
+  positions.sort()
+  positions.dedup()
+  positions
+}
+
+simd fn total_distance(example: Spectrum, beats: [Spectrum]) -> Int {
+  var total = 0
+  for beat in beats { total += distance(example, beat) }
+  total
+}
+
+// How much closer the beats would come to an example, if this one were added.
+simd fn benefit(example: Spectrum, beats: [Spectrum], distances: [Distance]) -> Int {
+  require distances.size == beats.size
+
+  var total = 0
+  for i, beat in beats { total += max(distances[i] - distance(example, beat), 0) }
+  total
+}
+
+type Bank { chosen: List<Size>, spare: Size }
+
+// Keeps adding the beat that does the most good for each of its bytes.
+fn Bank.grow(edit self, beats: [Spectrum], sizes: [Size], sample: [Size], max_count: Size) {
+  sampled = sample.map(at => beats[at])
+  while @chosen.size < max_count {
+    examples = @chosen.map(at => beats[at])
+    distances = sampled.map(beat => distance(beat, examples[closest(beat, examples)]))
+    spare = @spare
+    affordable = sample.filter(at => sizes[at] <= spare)
+    worths =
+      parallel.map(affordable, at => F64(benefit(beats[at], sampled, distances)) / F64(sizes[at]))
+    best = worths.find_max_by(worth => worth) else break
+    if worths[best] == 0.0 { break }
+    @spare -= sizes[affordable[best]]
+    @chosen.push(affordable[best])
+  }
+}
+
+// Replaces each example with the member of its group that's nearest the group's mean, among those
+// that there's room for. Returns whether any changed.
+fn Bank.move_to_centers(edit self, beats: [Spectrum], sizes: [Size]) -> Bool {
+  examples = @chosen.map(at => beats[at])
+  var members = List.filled(examples.size, List<Size>()), has_moved = false
+  for at, group in parallel.map(beats, beat => closest(beat, examples)) { members[group].push(at) }
+
+  for group, positions in members {
+    // No two examples have the same spectrum, so each is in its own group, and none is empty.
+    center = spectrum.mean(positions.map(at => beats[at]))
+    current = @chosen[group]
+    room = @spare + sizes[current]
+    best = positions.filter(at => sizes[at] <= room).min_by(at => distance(beats[at], center))
+      else panic("the current example fits")
+
+    if distance(beats[best], center) < distance(beats[current], center) {
+      @chosen[group] = best
+      @spare = room - sizes[best]
+      has_moved = true
+    }
+  }
+
+  has_moved
+}

@@ -1,0 +1,58 @@
+// A spectrum that's only a point on a line.
+fn point(x: u8) -> Spectrum {
+  var cells: Spectrum = [0; 64]
+  cells[0] = x
+  cells
+}
+
+fn chosen_points(xs: [u8], sizes: [Size], budget: Size, max_count: Size = 256) -> List<u8> {
+  choose(xs.map(point), sizes, budget, max_count).map(at => xs[at]).sorted()
+}
+
+test "it keeps the middle one of each group" {
+  xs: List<u8> = [10, 11, 12, 100, 102, 104, 200, 203, 206]
+  sizes = List.filled(9, Size(10))
+  expect chosen_points(xs, sizes, 39) == [11, 102, 203]
+  expect chosen_points(xs, sizes, 1000, max_count: 3) == [11, 102, 203]
+  expect chosen_points(xs, sizes, 10) == [104]
+  expect chosen_points(xs, sizes, 90) == xs
+}
+
+test "a smaller beat is kept if the middle one doesn't fit" {
+  expect chosen_points([10, 11, 13], [5, 50, 5], 9) == [10]
+}
+
+test "the same beat isn't stored twice" {
+  expect chosen_points([7, 7, 9, 7, 9], [1, 1, 1, 1, 1], 100) == [7, 9]
+}
+
+test "in a long recording, each beat of the wheel's four gets an example" {
+  xs = List.filled_by(4 * sample_size, i => u8(i % 4 * 60))
+  expect chosen_points(xs, List.filled(xs.size, Size(10)), 40) == [0, 60, 120, 180]
+}
+
+test "the only beat that fits is found, however many there are" {
+  var sizes = List.filled(5 * sample_size, Size(10))
+  at = each(0, 2222, 4444)
+  sizes[at] = 9
+  expect choose(List.filled(sizes.size, point(0)), sizes, 9, 256) == [at]
+}
+
+test "the examples fit, and each is the closest to some beat" (
+  beats: List<(u8, u8)>,
+  budget: u16,
+  more: u8,
+) {
+  spectra = beats.map(beat => point(beat.0))
+  sizes = beats.map(beat => Size(1 + Int(beat.1)))
+  chosen = choose(spectra, sizes, budget, 1 + Int(more))
+  expect chosen.sum(at => sizes[at]) <= budget and chosen.size <= 1 + Int(more)
+  expect chosen.is_empty() == sizes.all(size => size > budget)
+
+  examples = chosen.map(at => spectra[at])
+  for number, example in examples { expect closest(example, examples) == number }
+}
+
+test "the first of two equally close examples wins" {
+  expect closest(point(5), [point(9), point(6), point(4)]) == 1
+}
