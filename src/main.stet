@@ -1,22 +1,33 @@
 // The chuff command. Only this module touches files or prints.
 import cli
 import io
+import settings
 import system
 import ./audio { Recording }
 import ./chip { Chip }
 import ./image
 import ./mixer
 import ./onsets
+import ./packer
 import ./report
+import ./sampler
 import ./wav
 
 // Reduces a locomotive recording to a few beats and a score, for a model's sound chip.
 type Command =
   | beats(recording: cli.File, BeatsOptions)  // list the exhaust beats in a WAV file
+  | pack(recording: cli.File, PackOptions)    // reduce a WAV file to a chip image
   | show(image: cli.File, ShowOptions)        // print what a chip image holds
   | play(image: cli.File, PlayOptions)        // mix a chip image into a WAV file
 
 data BeatsOptions {
+  rise: Rise = 4.0,  // how many decibels louder the sound gets at a beat
+}
+
+data PackOptions {
+  out: cli.File,  // the chip image to write
+  memory: Memory = Memory { bytes: 64 * 1024 },  // the chip's memory in bytes, or as in 32K or 1M
+  bank_rate: sampler.BankRate = 11_025,  // store sounds at no less than this sample rate
   rise: Rise = 4.0,  // how many decibels louder the sound gets at a beat
 }
 
@@ -31,14 +42,34 @@ data PlayOptions {
 
 type Rise = F64 where 0.0 < it <= 100.0, "has to be above 0, and at most 100"
 
+data Memory { bytes: Size }
+
+Memory is Shown, FromText {
+  misfit = "must be a size, such as 65536 or 64K"
+
+  fn text(self) -> Text { "{@bytes}" }
+
+  fn read(text: Str) -> Memory? {
+    Memory { bytes: try Size.of(try settings.SizeBase.binary.parse_size(text)) }
+  }
+}
+
 Command is cli.Cli
 BeatsOptions is cli.Cli { rise as "--rise DB" }
+
+PackOptions is cli.Cli {
+  out as "-o --out FILE",
+  memory as "--memory SIZE",
+  bank_rate as "--bank-rate HZ",
+  rise as "--rise DB"
+}
+
 ShowOptions is cli.Cli
 PlayOptions is cli.Cli { out as "-o --out FILE", speed as "--speed PERCENT" }
 
 data Failure { exit_code: u8, message: Text }
 
-fn does_not_fit(message: Str) -> Failure { Failure { exit_code: 1, message } }
+fn cannot_do(message: Str) -> Failure { Failure { exit_code: 1, message } }
 fn bad_input(message: Str) -> Failure { Failure { exit_code: 2, message } }
 fn lost_output(message: Str) -> Failure { Failure { exit_code: 3, message } }
 
@@ -72,6 +103,22 @@ fn list_beats(file: cli.File, options: BeatsOptions) {
   print(report.starts(onsets.find(recording, options.rise), recording.rate))
 }
 
+fn pack(file: cli.File, options: PackOptions) {
+  refuse_to_overwrite(file, options.out)
+  recording = read_recording(file)
+  starts = onsets.find(recording, options.rise)
+  if starts.is_empty() { fail cannot_do("no beats were found. Try a smaller --rise") }
+
+  limits = packer.Settings { memory: options.memory.bytes, bank_rate: options.bank_rate }
+  contents = packer.pack(recording, starts, limits) catch least {
+    fail cannot_do(report.too_large(least, limits.memory))
+  }
+
+  bytes = image.encode(contents)
+  io.save(options.out.path(), bytes) catch e { fail lost_output(e.unquoted()) }
+  print(report.summary(contents, bytes.size))
+}
+
 fn show(file: cli.File, options: ShowOptions) {
   (contents, size) = read_image(file)
   print(if options.score { report.score(contents) } else { report.summary(contents, size) })
@@ -82,7 +129,7 @@ fn play(file: cli.File, options: PlayOptions) {
   (contents, _) = read_image(file)
   plan = mixer.schedule(contents, options.speed)
   length = wav.Length.of(plan.length)
-    else fail does_not_fit("at that speed the sound is too long for a WAV file")
+    else fail cannot_do("at that speed the sound is too long for a WAV file")
 
   io.save_or_print(options.out.path(), add => {
     add(wav.header(contents.rate, length))
@@ -95,6 +142,7 @@ fn play(file: cli.File, options: PlayOptions) {
 fn run(command: Command) {
   match command {
     :beats(recording, options) => list_beats(recording, options)
+    :pack(recording, options) => pack(recording, options)
     :show(file, options) => show(file, options)
     :play(file, options) => play(file, options)
   }

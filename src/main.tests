@@ -1,5 +1,7 @@
 // These tests run the real main on a simulated machine.
-import server/scenarios { CommandResult, read_file_bytes, run_command, write_file }
+import server/scenarios {
+  CommandResult, check_all_or_nothing, read_file_bytes, run_command, write_file,
+}
 import ./chip { Cue, Passage, Sound }
 import ./locomotive { Track }
 
@@ -103,4 +105,43 @@ test "play writes nothing when it can't do the job" with scenarios {
     expect run_command("play small.chip -o no/out.wav")
       == refusal(3, "no/out.wav: no such file or folder")
   })
+}
+
+test "pack fills the chip, and says what it holds" with scenarios {
+  with_tool(() => {
+    packed = run_command("pack in.wav -o e.chip --memory 5K")
+    expect packed.exit_code == 0
+      and packed.stdout.lines() == [
+        "1.000 s at 8000 Hz in 4846 bytes",
+        "score: 3 beats, 12 bytes",
+        "example 0: 0.300 s, 2407 bytes, for 1 beat",
+        "example 1: 0.299 s, 2400 bytes, for 2 beats",
+      ]
+
+    expect read_file_bytes("e.chip")?.size == 4846
+    expect run_command("show e.chip").stdout == packed.stdout
+    expect run_command("play e.chip -o out.wav") == CommandResult {}
+    expect run_command("beats out.wav") == run_command("beats in.wav")
+  })
+}
+
+test "pack leaves the old image alone when it can't do the job" with scenarios {
+  with_tool(() => {
+    expect run_command("pack in.wav -o small.chip --memory 2K") == refusal(
+      1,
+      "the chip has 2048 bytes, and this needs at least 2439 (header 27, score 12, one example 2400)",
+    )
+
+    expect run_command("pack in.wav -o small.chip --rise 100")
+      == refusal(1, "no beats were found. Try a smaller --rise")
+    expect run_command("pack in.wav -o small.chip --memory lots").exit_code == 2
+    expect read_file_bytes("small.chip") == image.encode(small_chip())
+
+    expect run_command("pack in.wav -o in.wav")
+      == refusal(2, "in.wav: the output would overwrite the input")
+  })
+}
+
+test "whatever fails, the image is the old one or the new one" with scenarios {
+  with_tool(() => check_all_or_nothing("pack in.wav -o small.chip", reads: ["show small.chip"]))
 }

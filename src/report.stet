@@ -2,6 +2,7 @@
 import ./audio { Rate, Samples }
 import ./chip { Chip }
 import ./image
+import ./packer { TooLarge }
 
 // Rounds down to the millisecond.
 pub fn seconds(samples: Samples, rate: Rate) -> Text {
@@ -35,6 +36,11 @@ pub fn summary(contents: Chip, image_size: Size) -> Text {
   }
 
   text
+}
+
+pub fn too_large(least: TooLarge, memory: Size) -> Text {
+  "the chip has {memory} bytes, and this needs at least {least.needed()}"
+    + " (header {image.frame_size}, score {least.score}, one example {least.smallest_example})"
 }
 
 // Lists the beats and the passages together, in order of time.

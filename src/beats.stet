@@ -1,0 +1,60 @@
+// Measures each beat of a recording, and writes the score that plays them with a few examples.
+import math
+import parallel
+import ./audio { Recording, Samples }
+import ./chip { Cue }
+import ./groups
+import ./sampler { Sampler, Span }
+import ./spectrum { Analyzer, Spectrum }
+
+// A beat lasts until the next one, or for this long.
+const max_beat_ms = 400
+
+// A beat's loudness is measured over this much of its start.
+const attack_ms = 40
+
+pub data Beat {
+  span: Span,
+  spectrum: Spectrum,
+  level: F32,  // the RMS of its attack, and at least 1
+}
+
+// The starts have to rise, and to be inside the recording.
+pub fn measure(recording: Recording, starts: [Samples], cutter: Sampler) -> List<Beat> {
+  analyzer = Analyzer(F64(recording.rate) / F64(cutter.stride))
+  longest = audio.samples_in(max_beat_ms, recording.rate)
+  attack = audio.samples_in(attack_ms, recording.rate)
+  parallel.filled_by(starts.size, i => {
+    next = starts.get(i + 1) else recording.samples.size
+    span = Span { start: starts[i], end: min(next, starts[i] + longest) }
+    sound = cutter.thin(recording.samples, span)
+    level = level_of(sound.first_items(attack.ceil_div(cutter.stride)))
+    Beat { span, spectrum: analyzer.spectrum(sound), level }
+  })
+}
+
+fn level_of(sound: [F32]) -> F32 {
+  offset = math.sum(sound) / F32(sound.size)
+  power = sound.sum(value => (value - offset) * (value - offset)) / F32(sound.size)
+  max(power.sqrt(), 1.0)
+}
+
+// Returns a cue for each beat, which plays the closest of the examples at the beat's loudness.
+pub fn score(beats: [Beat], examples: [Beat]) -> List<Cue> {
+  require examples.size <= chip.max_examples, examples.size > 0 or beats.size == 0
+
+  spectra = examples.map(example => example.spectrum)
+  beats.map(beat => {
+    number = groups.closest(beat.spectrum, spectra)
+    gain = gain_for(beat.level / examples[number].level)
+    Cue { start: beat.span.start, example: u8(number), gain }
+  })
+}
+
+// Returns the nearest gain that the chip has.
+fn gain_for(ratio: F32) -> u8 {
+  steps = F64(ratio).log2() * F64(chip.gain_steps_per_doubling)
+  u8((steps + F64(chip.unit_gain)).round().to_int_clamped(0, 255))
+}
+
+expect [F32(1), 0.5, 2.0, 1.03, 1e-4, 1e4].map(gain_for) == [128, 112, 144, 129, 0, 255]

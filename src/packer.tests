@@ -1,0 +1,95 @@
+import ./locomotive { Timbre, Track }
+import ./mixer
+import ./mulaw
+import ./onsets
+
+const starts: List<Samples> = List.filled_by(12, i => 501 + 2000 * i + i * i % 7)
+
+// Three kinds of beat take turns, and the later six are half as loud.
+fn engine() -> Track {
+  var track = Track(8000, 24_600)
+  for i, start in starts {
+    track.add_beat(start, Timbre.all[i % 3], level: if i < 6 { 6000.0 } else { 3000.0 })
+  }
+
+  track
+}
+
+fn packed(track: Track, memory: Size) -> Chip {
+  pack(track.recording(), starts, Settings { memory, bank_rate: 8000 })
+}
+
+fn played(contents: Chip, speed: mixer.Speed = 100) -> List<i16> {
+  var all = List<i16>()
+  mixer.play(contents, mixer.schedule(contents, speed), block => all.extend(block))
+  all
+}
+
+fn loudness(samples: [i16]) -> F64 {
+  10.0 * F64(samples.sum(sample => Int(sample) * sample)).log10()
+}
+
+test "with room for three examples, each kind of beat gets its own" {
+  contents = packed(engine(), 6500)
+  expect contents.examples.size == 3
+  expect contents.score[..3].map(cue => cue.example).sorted() == [0, 1, 2]
+  for i, cue in contents.score { expect cue.example == contents.score[i % 3].example }
+}
+
+test "each example is a real beat, companded" {
+  samples = engine().recording().samples
+  for example in packed(engine(), each(2200, 6500, 100_000)).examples {
+    expect starts.any(start => {
+      samples[start..].first_items(example.length).map(mulaw.compress) == example.codes
+    })
+  }
+}
+
+test "each beat is rebuilt about as loud as it was" {
+  (original, rebuilt) = (engine().recording().samples, played(packed(engine(), 6500)))
+  expect rebuilt.size == original.size
+  for start in starts {
+    expect (loudness(rebuilt[start..][..320]) - loudness(original[start..][..320])).abs() < 1.0
+  }
+}
+
+test "after a trip through the chip, each beat is heard on its original sample" {
+  found = onsets.find(engine().recording(), 4.0)
+  expect found == starts
+
+  contents = image.decode(image.encode(packed(engine(), each(2200, 6500, 100_000))))
+  expect onsets.find(Recording { rate: 8000, samples: played(contents) }, 4.0) == starts
+}
+
+test "the memory that a refusal asks for is just enough" {
+  _ = packed(engine(), 0) catch least {
+    expect packed(engine(), least.needed() - 1) fails TooLarge { .. }
+    expect image.encode(packed(engine(), least.needed())).size == least.needed()
+    return
+  }
+
+  panic("nothing fits in no memory")
+}
+
+type BitOfMemory = Int where 0 <= it <= 1500
+
+test "any recording either fits or is refused" (runs: List<(i16, u8)>, memory: BitOfMemory) {
+  samples = runs.flat_map(((level, size)) => List.filled_by(size, i => level / i16(1 + i % 3)))
+  recording = Recording { rate: each(1000, 8000), samples }
+  found = onsets.find(recording, 1.0)
+  contents = pack(recording, found, Settings { memory, bank_rate: 4000 }) catch least {
+    expect least.needed() > memory
+    return
+  }
+
+  expect image.encode(contents).size <= memory
+  expect contents.score.map(cue => cue.start) == found
+}
+
+test "the bank stops at the 256 examples that a cue can name" {
+  var track = Track(1000, 300 * 20)
+  track.add_background(400.0, 3000.0)
+  many = List.filled_by(300, i => Samples(20 * i))
+  expect pack(track.recording(), many, Settings { memory: 1 << 20, bank_rate: 4000 }).examples.size
+    == 256
+}
