@@ -10,6 +10,6 @@
 1. The bank and the score together fit the chip's memory. If they can't, I'm told so and nothing is written.
 2. At the original speed, every detected beat starts on exactly its original sample.
 3. Each beat uses its closest stored example, and each example is a real beat from my recording.
-4. A whistle or other marked passage always keeps its own sound, and no beat borrows it.
+4. A whistle or other marked passage always keeps its own sound.
 5. Another wheel speed changes when the sounds start, and never their pitch.
 6. A damaged file is refused, and my recording is never overwritten.

@@ -16,21 +16,46 @@ const attack_ms = 40
 pub data Beat {
   span: Span,
   spectrum: Spectrum,
-  level: F32,  // the RMS of its attack, and at least 1
+  level: F32,        // the RMS of its attack, and at least 1
+  is_covered: Bool,  // whether a marked passage overlaps its attack
 }
 
-// The starts have to rise, and to be inside the recording.
-pub fn measure(recording: Recording, starts: [Samples], cutter: Sampler) -> List<Beat> {
+// The starts have to rise, and to be inside the recording. The passages have to be in order.
+pub fn measure(
+  recording: Recording,
+  starts: [Samples],
+  passages: [Span],
+  cutter: Sampler,
+) -> List<Beat> {
   analyzer = Analyzer(F64(recording.rate) / F64(cutter.stride))
   longest = audio.samples_in(max_beat_ms, recording.rate)
   attack = audio.samples_in(attack_ms, recording.rate)
-  parallel.filled_by(starts.size, i => {
-    next = starts.get(i + 1) else recording.samples.size
-    span = Span { start: starts[i], end: min(next, starts[i] + longest) }
+  var beats = parallel.filled_by(starts.size, i => {
+    start = starts[i]
+    var end = min(starts.get(i + 1) else recording.samples.size, start + longest)
+    var is_covered = false
+    if passages.first_where(passage => passage.end > start) is some(passage) {
+      is_covered = passage.start < min(start + attack, end)
+      if not is_covered { end = min(end, passage.start) }  // No whistle may get into an example.
+    }
+
+    span = Span { start, end }
     sound = cutter.thin(recording.samples, span)
     level = level_of(sound.first_items(attack.ceil_div(cutter.stride)))
-    Beat { span, spectrum: analyzer.spectrum(sound), level }
+    Beat { span, spectrum: analyzer.spectrum(sound), level, is_covered }
   })
+
+  limit_covered_levels(edit beats)
+  beats
+}
+
+// A covered beat's level is mostly the whistle's, which would be too loud when a lower speed
+// uncovers it. So it's held to that of the last clear beat before it, or else the first one after.
+fn limit_covered_levels(edit beats: [Beat]) {
+  var limit = beats.first_where(beat => not beat.is_covered)?.level else return
+  for edit beat in beats {
+    if beat.is_covered { beat.level = min(beat.level, limit) } else { limit = beat.level }
+  }
 }
 
 fn level_of(sound: [F32]) -> F32 {

@@ -6,6 +6,7 @@ import system
 import ./audio { Recording }
 import ./chip { Chip }
 import ./image
+import ./marks { Mark }
 import ./mixer
 import ./onsets
 import ./packer
@@ -26,6 +27,7 @@ data BeatsOptions {
 
 data PackOptions {
   out: cli.File,  // the chip image to write
+  marked: List<Mark>,  // a passage that keeps its own sound, in seconds, as in 12.5-14
   memory: Memory = Memory { bytes: 64 * 1024 },  // the chip's memory in bytes, or as in 32K or 1M
   bank_rate: sampler.BankRate = 11_025,  // store sounds at no less than this sample rate
   rise: Rise = 4.0,  // how many decibels louder the sound gets at a beat
@@ -59,6 +61,7 @@ BeatsOptions is cli.Cli { rise as "--rise DB" }
 
 PackOptions is cli.Cli {
   out as "-o --out FILE",
+  marked as "--mark FROM-TO",
   memory as "--memory SIZE",
   bank_rate as "--bank-rate HZ",
   rise as "--rise DB"
@@ -106,11 +109,18 @@ fn list_beats(file: cli.File, options: BeatsOptions) {
 fn pack(file: cli.File, options: PackOptions) {
   refuse_to_overwrite(file, options.out)
   recording = read_recording(file)
+  (rate, length) = (recording.rate, recording.samples.size)
+  marked = marks.passages(options.marked, rate, length) catch problem {
+    fail bad_input(report.bad_mark(problem, length, rate))
+  }
+
   starts = onsets.find(recording, options.rise)
-  if starts.is_empty() { fail cannot_do("no beats were found. Try a smaller --rise") }
+  if starts.is_empty() and marked.is_empty() {
+    fail cannot_do("no beats were found. Try a smaller --rise")
+  }
 
   limits = packer.Settings { memory: options.memory.bytes, bank_rate: options.bank_rate }
-  contents = packer.pack(recording, starts, limits) catch least {
+  contents = packer.pack(recording, starts, marked, limits) catch least {
     fail cannot_do(report.too_large(least, limits.memory))
   }
 

@@ -129,7 +129,8 @@ test "pack leaves the old image alone when it can't do the job" with scenarios {
   with_tool(() => {
     expect run_command("pack in.wav -o small.chip --memory 2K") == refusal(
       1,
-      "the chip has 2048 bytes, and this needs at least 2439 (header 27, score 12, one example 2400)",
+      "the chip has 2048 bytes, and this needs at least 2439 (header 27, score 12, passages 0,"
+        + " one example 2400)",
     )
 
     expect run_command("pack in.wav -o small.chip --rise 100")
@@ -144,4 +145,26 @@ test "pack leaves the old image alone when it can't do the job" with scenarios {
 
 test "whatever fails, the image is the old one or the new one" with scenarios {
   with_tool(() => check_all_or_nothing("pack in.wav -o small.chip", reads: ["show small.chip"]))
+}
+
+test "pack keeps each marked passage" with scenarios {
+  with_tool(() => {
+    expect run_command("pack in.wav -o e.chip --mark 0.9-1 --mark 0.35-0.5").exit_code == 0
+    expect run_command("show e.chip").stdout.lines().last_items(2) == [
+      "passage 0: 0.150 s, 1209 bytes, from 0.350 s",
+      "passage 1: 0.100 s, 809 bytes, from 0.900 s",
+    ]
+  })
+}
+
+test "a mark that can't be kept is refused" with scenarios {
+  with_tool(() => {
+    expect run_command("pack in.wav -o e.chip --mark 0.5-1.5")
+      == refusal(2, "--mark 0.5-1.5 goes past the end, at 1.000 s")
+    expect run_command("pack in.wav -o e.chip --mark 0.5-0.50001")
+      == refusal(2, "--mark 0.5-0.50001 is shorter than one sample")
+    expect run_command("pack in.wav -o e.chip --mark 0.5").stderr.contains("FROM-TO in seconds")
+    expect run_command("pack in.wav -o e.chip --mark 0-1 --memory 8000").exit_code == 1
+    expect read_file_bytes("e.chip") is none
+  })
 }

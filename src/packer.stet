@@ -1,37 +1,52 @@
 // Turns a recording and its beats into a bank and a score that fit the chip.
 import ./audio { Recording, Samples }
 import ./beats { Beat }
-import ./chip { Chip }
+import ./chip { Chip, Passage }
 import ./groups
 import ./image
-import ./sampler { BankRate, Sampler }
+import ./sampler { BankRate, Sampler, Span }
 
 pub data Settings { memory: Size, bank_rate: BankRate }
 
-// The least memory that would do, in bytes, and what it would hold.
-pub data TooLarge { score: Size, smallest_example: Size }
+// The bytes that the smallest possible image would need for each of its parts.
+pub data TooLarge { score: Size, passages: Size, smallest_example: Size }
 
-pub fn TooLarge.needed(self) -> Int { image.frame_size + @score + @smallest_example }
+pub fn TooLarge.needed(self) -> Int { image.frame_size + @score + @passages + @smallest_example }
 
-// The starts have to rise, and to be inside the recording.
-pub fn pack(recording: Recording, starts: [Samples], settings: Settings) -> Chip fails TooLarge {
+// The starts and the marked passages have to be in order, and inside the recording.
+pub fn pack(recording: Recording, starts: [Samples], marked: [Span], settings: Settings) -> Chip
+    fails TooLarge {
   cutter = Sampler(recording.rate, settings.bank_rate)
-  measured = beats.measure(recording, starts, cutter)
-  sizes = measured.map(beat => image.example_size(beat.span.length(), cutter.stride))
+  measured = beats.measure(recording, starts, marked, cutter)
+  candidates = fit_to_store(measured)
+  sizes = candidates.map(beat => image.example_size(beat.span.length(), cutter.stride))
 
-  // No beat is ever dropped to save memory, so the examples get what the score leaves.
-  least = TooLarge { score: image.score_size(starts), smallest_example: sizes.min() else 0 }
+  // No beat or passage is ever dropped to save memory, so the examples get what they leave.
+  least = TooLarge {
+    score: image.score_size(starts),
+    passages: marked.sum(span => image.passage_size(span.length(), cutter.stride)),
+    smallest_example: sizes.min() else 0,
+  }
+
   if least.needed() > settings.memory { fail least }
-  budget = settings.memory - image.frame_size - least.score
-
-  spectra = measured.map(beat => beat.spectrum)
-  examples =
-    groups.choose(spectra, sizes, budget, chip.max_examples).sorted().map(at => measured[at])
+  budget = settings.memory - image.frame_size - least.score - least.passages
+  chosen = groups.choose(candidates.map(beat => beat.spectrum), sizes, budget, chip.max_examples)
+  examples = chosen.sorted().map(at => candidates[at])
   Chip {
     rate: recording.rate,
     length: recording.samples.size,
     examples: examples.map(beat => cutter.sound(recording.samples, beat.span)),
-    passages: [],
+    passages: marked.map(span => Passage {
+      start: span.start,
+      sound: cutter.sound(recording.samples, span),
+    }),
     score: beats.score(measured, examples),
   }
+}
+
+// Returns the beats that may become examples. A covered one has some of a whistle in it, so it's
+// only used if there's no other kind.
+fn fit_to_store(measured: [Beat]) -> List<Beat> {
+  clear = measured.filter(beat => not beat.is_covered)
+  if clear.is_empty() { measured } else { clear }
 }

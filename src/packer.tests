@@ -5,6 +5,9 @@ import ./onsets
 
 const starts: List<Samples> = List.filled_by(12, i => 501 + 2000 * i + i * i % 7)
 
+// This begins in the tail of beat 6, and covers beats 7 and 8.
+const whistle = Span { start: 13_500, end: 17_500 }
+
 // Three kinds of beat take turns, and the later six are half as loud.
 fn engine() -> Track {
   var track = Track(8000, 24_600)
@@ -15,8 +18,8 @@ fn engine() -> Track {
   track
 }
 
-fn packed(track: Track, memory: Size) -> Chip {
-  pack(track.recording(), starts, Settings { memory, bank_rate: 8000 })
+fn packed(track: Track, memory: Size, marked: [Span] = []) -> Chip {
+  pack(track.recording(), starts, marked, Settings { memory, bank_rate: 8000 })
 }
 
 fn played(contents: Chip, speed: mixer.Speed = 100) -> List<i16> {
@@ -62,9 +65,10 @@ test "after a trip through the chip, each beat is heard on its original sample" 
 }
 
 test "the memory that a refusal asks for is just enough" {
-  _ = packed(engine(), 0) catch least {
-    expect packed(engine(), least.needed() - 1) fails TooLarge { .. }
-    expect image.encode(packed(engine(), least.needed())).size == least.needed()
+  marked = [whistle][..each(0, 1)]
+  _ = packed(engine(), 0, marked) catch least {
+    expect packed(engine(), least.needed() - 1, marked) fails TooLarge { .. }
+    expect image.encode(packed(engine(), least.needed(), marked)).size == least.needed()
     return
   }
 
@@ -77,7 +81,7 @@ test "any recording either fits or is refused" (runs: List<(i16, u8)>, memory: B
   samples = runs.flat_map(((level, size)) => List.filled_by(size, i => level / i16(1 + i % 3)))
   recording = Recording { rate: each(1000, 8000), samples }
   found = onsets.find(recording, 1.0)
-  contents = pack(recording, found, Settings { memory, bank_rate: 4000 }) catch least {
+  contents = pack(recording, found, [], Settings { memory, bank_rate: 4000 }) catch least {
     expect least.needed() > memory
     return
   }
@@ -90,6 +94,44 @@ test "the bank stops at the 256 examples that a cue can name" {
   var track = Track(1000, 300 * 20)
   track.add_background(400.0, 3000.0)
   many = List.filled_by(300, i => Samples(20 * i))
-  expect pack(track.recording(), many, Settings { memory: 1 << 20, bank_rate: 4000 }).examples.size
-    == 256
+  expect pack(track.recording(), many, [], Settings {
+    memory: 1 << 20,
+    bank_rate: 4000,
+  }).examples.size == 256
+}
+
+fn whistling_engine() -> Track {
+  var track = engine()
+  track.add_tone(whistle.start, whistle.end, 900.0, 15_000.0)
+  track
+}
+
+test "a whistle keeps its own sound at any speed, however tight the memory" {
+  original = whistling_engine().recording().samples[whistle.start..whistle.end]
+  speed = each(50, 100, 300)
+  output = played(packed(whistling_engine(), each(5200, 100_000), [whistle]), speed)
+  expect output[whistle.start * 100 / speed..][..original.size]
+    == original.map(sample => mulaw.expand(mulaw.compress(sample)))
+}
+
+test "no example has any of the whistle" {
+  without = engine().recording().samples.map(mulaw.compress)
+  examples = packed(whistling_engine(), 100_000, [whistle]).examples
+  expect examples.size == 10 and examples.all(example => without.contains(example.codes))
+}
+
+test "at a lower speed the engine runs on after the whistle, and no louder" {
+  contents = packed(whistling_engine(), 100_000, [whistle])
+  expect contents.score.map(cue => cue.start) == starts
+
+  output = played(contents, 50)
+  uncovered = output[2 * starts[8]..][..320]
+  expect (loudness(uncovered) - loudness(output[2 * starts[6]..][..320])).abs() < 1.0
+}
+
+test "a recording that's marked throughout is played as it is" {
+  contents = packed(engine(), 100_000, [Span { start: 0, end: 24_600 }])
+  expect contents.score.map(cue => cue.start) == starts
+  expect played(contents)
+    == engine().recording().samples.map(sample => mulaw.expand(mulaw.compress(sample)))
 }

@@ -2,6 +2,7 @@
 import ./audio { Rate, Samples }
 import ./chip { Chip }
 import ./image
+import ./marks { BadMark }
 import ./packer { TooLarge }
 
 // Rounds down to the millisecond.
@@ -40,7 +41,15 @@ pub fn summary(contents: Chip, image_size: Size) -> Text {
 
 pub fn too_large(least: TooLarge, memory: Size) -> Text {
   "the chip has {memory} bytes, and this needs at least {least.needed()}"
-    + " (header {image.frame_size}, score {least.score}, one example {least.smallest_example})"
+    + " (header {image.frame_size}, score {least.score}, passages {least.passages},"
+    + " one example {least.smallest_example})"
+}
+
+pub fn bad_mark(problem: BadMark, length: Samples, rate: Rate) -> Text {
+  match problem {
+    :past_the_end(mark) => "--mark {mark} goes past the end, at {seconds(length, rate)} s"
+    :too_short(mark) => "--mark {mark} is shorter than one sample"
+  }
 }
 
 // Lists the beats and the passages together, in order of time.
