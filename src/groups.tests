@@ -1,6 +1,6 @@
 // A spectrum that's only a point on a line.
 fn point(x: u8) -> Spectrum {
-  var cells: Spectrum = [0; 64]
+  var cells: Spectrum = [0; 96]
   cells[0] = x
   cells
 }

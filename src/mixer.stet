@@ -14,7 +14,7 @@ pub const original_speed = 100
 // A position in the output, which is longest at the lowest speed.
 pub type Time = Int where 0 <= it <= 1 << 40
 
-const fade_ms = 20
+const min_fade_ms = 20
 const block_size = 16_384
 
 // 2 to the power of n/16, times 2^14.
@@ -31,7 +31,13 @@ fn factor_of(gain: u8) -> Int {
 }
 
 // One playing of one sound, which is an index into the examples or the passages.
-pub data Voice { start: Time, end: Time, sound: Size, gain: u8 }
+pub data Voice {
+  start: Time,
+  end: Time,
+  fade: Samples,  // how many of its last samples it fades out over
+  sound: Size,
+  gain: u8,
+}
 
 // When each sound is played, at one speed. Both lists are in order of their starts.
 pub data Schedule { length: Time, beats: List<Voice>, passages: List<Voice> }
@@ -39,21 +45,31 @@ pub data Schedule { length: Time, beats: List<Voice>, passages: List<Voice> }
 fn time_at(speed: Speed, position: Samples) -> Time { position * original_speed / speed }
 
 pub fn schedule(contents: Chip, speed: Speed) -> Schedule {
-  fade = audio.samples_in(fade_ms, contents.rate)
+  var length: Time = (contents.length * original_speed).ceil_div(speed)
+  min_fade = audio.samples_in(min_fade_ms, contents.rate)
   var beats = List<Voice>()
   for i, cue in contents.score {
     start = time_at(speed, cue.start)
-    var end = start + contents.examples[cue.example].length
-    if contents.score.get(i + 1) is some(next) { end = min(end, time_at(speed, next.start) + fade) }
-    beats.push(Voice { start, end, sound: cue.example, gain: cue.gain })
+    next = if contents.score.get(i + 1) is some(after) {
+      time_at(speed, after.start)
+    } else {
+      length
+    }
+
+    lasts = contents.examples[cue.example].length
+    end = min(start + lasts, next + min_fade)
+
+    // A quick fade into a long silence would sound like a switch.
+    fade = max(min(next - end, lasts / 2), min_fade)
+    beats.push(Voice { start, end, fade, sound: cue.example, gain: cue.gain })
   }
 
   // A passage is never cut short, even if it outlasts the score.
-  var passages = List<Voice>(), length: Time = (contents.length * original_speed).ceil_div(speed)
+  var passages = List<Voice>()
   for i, passage in contents.passages {
     start = time_at(speed, passage.start)
     end = start + passage.sound.length
-    passages.push(Voice { start, end, sound: i, gain: chip.unit_gain })
+    passages.push(Voice { start, end, fade: 0, sound: i, gain: chip.unit_gain })
     length = max(length, end)
   }
 
@@ -62,7 +78,6 @@ pub fn schedule(contents: Chip, speed: Speed) -> Schedule {
 
 // Passes the whole output to `emit`, a block at a time.
 pub fn play<E>(contents: Chip, plan: Schedule, emit: fn([i16]) fails E) {
-  fade = audio.samples_in(fade_ms, contents.rate)
   examples = contents.examples.map(expand)
   passages = contents.passages.map(passage => expand(passage.sound))
   var sums = List.filled(block_size, 0), output = List.filled(block_size, i16(0))
@@ -71,7 +86,7 @@ pub fn play<E>(contents: Chip, plan: Schedule, emit: fn([i16]) fails E) {
     to = min(from + block_size, plan.length)
     sums.fill(0)
     for voice in voices_within(plan.beats, edit first_beat, from, to) {
-      add_voice(edit sums, from, voice, examples[voice.sound], fade)
+      add_voice(edit sums, from, voice, examples[voice.sound])
     }
 
     // At a high speed passages can overlap, so all of them clear their places before any is added.
@@ -81,9 +96,7 @@ pub fn play<E>(contents: Chip, plan: Schedule, emit: fn([i16]) fails E) {
       sums[first - from..last - from].fill(0)
     }
 
-    for voice in sounding {
-      add_voice(edit sums, from, voice, passages[voice.sound], fade: 0)
-    }
+    for voice in sounding { add_voice(edit sums, from, voice, passages[voice.sound]) }
 
     saturate(sums, edit output)
     emit(output[..to - from])
@@ -103,15 +116,15 @@ fn Voice.span(self, from: Int, to: Int) -> (Int, Int) {
   (@start.clamp(from, to), @end.clamp(from, to))
 }
 
-// Adds the voice to a block that begins at `from`, fading it over its last `fade` samples.
-fn add_voice(edit sums: [Int], from: Time, voice: Voice, wave: [i16], fade: Samples) {
+// Adds the voice to a block that begins at `from`.
+fn add_voice(edit sums: [Int], from: Time, voice: Voice, wave: [i16]) {
   (first, last) = voice.span(from, from + sums.size)
   if first == last { return }
   factor = factor_of(voice.gain)
-  fade_start = (voice.end - fade).clamp(first, last)
+  fade_start = (voice.end - voice.fade).clamp(first, last)
   add_scaled(edit sums[first - from..fade_start - from], wave[first - voice.start..], factor)
   for at in fade_start..last {
-    sums[at - from] += scale(wave[at - voice.start], factor) * (voice.end - at) / fade
+    sums[at - from] += scale(wave[at - voice.start], factor) * (voice.end - at) / voice.fade
   }
 }
 

@@ -25,17 +25,18 @@ fn plain_mix(contents: Chip, speed: Int) -> List<i16> {
     }
   }
 
-  fade = contents.rate / 50
   for i, cue in contents.score {
     sound = contents.examples[cue.example]
     start = cue.start * 100 / speed
     next = if i + 1 < contents.score.size {
       contents.score[i + 1].start * 100 / speed
     } else {
-      1 << 50
+      (contents.length * 100).ceil_div(speed)
     }
 
-    lasts = min(sound.length, next - start + fade)
+    lasts = min(sound.length, next - start + contents.rate / 50)
+    silence = next - start - lasts
+    fade = max(contents.rate / 50, min(silence, sound.length / 2))
     mantissa =
       (16_384.0 * F64(2).pow(F64(cue.gain % 16) / 16.0)).round().to_int() else panic("finite")
     for age in 0..lasts {
@@ -87,7 +88,7 @@ test "a beat starts on its sample, with the same waveform at any speed" {
   (speed, start) = each((100, 16_001), (50, 32_002), (200, 8000), (130, 12_308))
   output = played(engine(), speed)
   expect output[start - 1] == 0
-  expect output[start..start + 700] == expand(ramp(700)).map(sample => sample / 2)
+  expect output[start..start + 450] == expand(ramp(450)).map(sample => sample / 2)
 }
 
 test "a passage is heard whole and alone, and then the beats come back" {
@@ -100,4 +101,9 @@ test "a passage is heard whole and alone, and then the beats come back" {
 test "the output is as long as the wheels take, or until the last passage ends" {
   expect [1, 50, 100, 200].map(speed => schedule(engine(), speed).length)
     == [4_000_000, 80_000, 40_000, 22_000]
+}
+
+test "the longer the silence after a beat, the more gently it fades" {
+  fades = [100, 1400, 1800].map(speed => schedule(engine(), speed).beats[0].fade)
+  expect fades == [450, 242, 160]
 }

@@ -4,9 +4,9 @@ import math { pi, tau }
 
 const bands = 16
 
-// A beat's spectrum is taken in four slices of time, so a short beat differs from a long one. These
-// are the seconds at which the later three begin.
-const slice_starts: [F64; 3] = [0.025, 0.07, 0.16]
+// A beat's spectrum is taken in six slices of time, so a short beat differs from a long one. These
+// are the seconds at which the later five begin.
+const slice_starts: [F64; 5] = [0.025, 0.06, 0.11, 0.18, 0.28]
 const cells = bands * (slice_starts.size + 1)
 
 // Each cell's share of the beat's energy. It holds the fourth root, times 255, so that the quiet

@@ -7,16 +7,7 @@ fn plain_spectrum(sound: [F32], rate: F64, size: Int) -> List<F64> {
   var energy = List.filled(cells, 0.0)
   for center in 0..sound.size + size / 2 by size / 2 {
     seconds = F64(center) / rate
-    slice = if seconds < 0.025 {
-      0
-    } else if seconds < 0.07 {
-      1
-    } else if seconds < 0.16 {
-      2
-    } else {
-      3
-    }
-
+    slice = [0.025, 0.06, 0.11, 0.18, 0.28].find_where(end => seconds < end) else 5
     for bin in 0..size / 2 {
       band = band_of(F64(bin) * rate / F64(size), rate) else continue
       var real = 0.0, imaginary = 0.0
@@ -36,8 +27,10 @@ fn plain_spectrum(sound: [F32], rate: F64, size: Int) -> List<F64> {
 
 test "matches a plain Fourier transform" {
   var rng = random.new(1)
-  sound =
-    List.filled_by(each(2, 31, 224, 225, 900), i => F32(500.0 + 9000.0 * rng.normal() / F64(i + 9)))
+  sound = List.filled_by(
+    each(2, 31, 224, 225, 1300),
+    i => F32(500.0 + 9000.0 * rng.normal() / F64(i + 9)),
+  )
   expected = plain_spectrum(sound, 4000.0, 64)
   for k, cell in Analyzer(4000.0).spectrum(sound) { expect (F64(cell) - expected[k]).abs() < 0.51 }
 }
