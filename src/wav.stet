@@ -84,6 +84,21 @@ inline fn mix_down<width>(
 ) -> List<i16> fails Problem {
   require 1 <= width <= 8
 
+  // Nearly every file is mono or stereo, and a constant count makes the loop much faster.
+  match channels {
+    1 => mean_of_frames<width>(bytes, 1, read)
+    2 => mean_of_frames<width>(bytes, 2, read)
+    else => mean_of_frames<width>(bytes, channels, read)
+  }
+}
+
+inline fn mean_of_frames<width>(
+  bytes: [u8],
+  channels: Channels,
+  read: fn([u8; width]) -> i16 fails Problem,
+) -> List<i16> fails Problem {
+  require 1 <= width <= 8
+
   frame_size = channels * width
   if bytes.size % frame_size != 0 { fail :truncated }
   var samples = List.filled(bytes.size / frame_size, i16(0))
@@ -98,12 +113,7 @@ inline fn mix_down<width>(
       total += read(one)
     }
 
-    // Dividing by a constant is much faster, and nearly every file is mono or stereo.
-    sample = i16(match channels {
-      1 => total
-      2 => total / 2
-      else => total / channels
-    })
+    sample = i16(total / channels)
   }
 
   samples
