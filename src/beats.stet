@@ -27,6 +27,9 @@ pub fn measure(
   passages: [Span],
   cutter: Sampler,
 ) -> List<Beat> {
+  claim result.size == starts.size
+  claim every i, beat in result { beat.span.start == starts[i] }
+
   analyzer = Analyzer(F64(recording.rate) / F64(cutter.stride))
   longest = audio.samples_in(max_beat_ms, recording.rate)
   attack = audio.samples_in(attack_ms, recording.rate)
@@ -52,6 +55,8 @@ pub fn measure(
 // A covered beat's level is mostly the whistle's, which would be too loud when a lower speed
 // uncovers it. So it's held to that of the last clear beat before it, or else the first one after.
 fn limit_covered_levels(edit beats: [Beat]) {
+  claim every i, beat in beats { beat.span == (old beats)[i].span }
+
   var limit = beats.first_where(beat => not beat.is_covered)?.level else return
   for edit beat in beats {
     if beat.is_covered { beat.level = min(beat.level, limit) } else { limit = beat.level }
@@ -67,6 +72,12 @@ fn level_of(sound: [F32]) -> F32 {
 // Returns a cue for each beat, which plays the closest of the examples at the beat's loudness.
 pub fn score(beats: [Beat], examples: [Beat]) -> List<Cue> {
   require examples.size <= chip.max_examples, examples.size > 0 or beats.size == 0
+
+  claim result.size == beats.size
+  claim every i, cue in result { cue.start == beats[i].span.start }
+  claim every i, cue in result {
+    groups.is_closest(beats[i].spectrum, examples.map(example => example.spectrum), cue.example)
+  }
 
   spectra = examples.map(example => example.spectrum)
   beats.map(beat => {

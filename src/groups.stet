@@ -4,15 +4,23 @@
 // from its closest example small, with examples whose sizes add up to no more than the budget.
 import parallel
 import random
-import ./spectrum { Distance, Spectrum, distance }
+import ./spectrum { Distance, Spectrum, distance, squared_difference }
 
 // New examples are looked for among this many beats, since that takes quadratic time.
 const sample_size = 1024
 const max_rounds = 12
 
+pub spec fn is_closest(beat: Spectrum, examples: [Spectrum], at: Int) -> Bool {
+  0 <= at < examples.size and every other in examples {
+    squared_difference(beat, examples[at]) <= squared_difference(beat, other)
+  }
+}
+
 // Returns the position of the example that's closest to the beat.
 pub simd fn closest(beat: Spectrum, examples: [Spectrum]) -> Size {
   require examples.size > 0
+
+  claim is_closest(beat, examples, result)
 
   var best: Size = 0, least = distance(beat, examples[0])
   for i in 1..examples.size {

@@ -45,6 +45,34 @@ pub data Schedule { length: Time, beats: List<Voice>, passages: List<Voice> }
 fn time_at(speed: Speed, position: Samples) -> Time { position * original_speed / speed }
 
 pub fn schedule(contents: Chip, speed: Speed) -> Schedule {
+  // Every beat is played, with its own example and gain. Only its time depends on the speed.
+  claim result.beats.size == contents.score.size
+  claim every i, cue in contents.score {
+    voice = result.beats[i]
+    voice.sound == cue.example
+      and voice.gain == cue.gain
+      and voice.start == cue.start * 100 / speed
+      and voice.start < voice.end
+      and voice.start < result.length
+  }
+
+  claim if speed == 100 {
+    result.length == contents.length
+      and every i, cue in contents.score { result.beats[i].start == cue.start }
+  }
+
+  // Every passage is played to its end, with its own sound, neither faded nor scaled.
+  claim result.passages.size == contents.passages.size
+  claim every i, passage in contents.passages {
+    voice = result.passages[i]
+    voice.sound == i
+      and voice.gain == chip.unit_gain
+      and voice.fade == 0
+      and voice.start == passage.start * 100 / speed
+      and voice.end == voice.start + passage.sound.length
+      and voice.end <= result.length
+  }
+
   var length: Time = (contents.length * original_speed).ceil_div(speed)
   min_fade = audio.samples_in(min_fade_ms, contents.rate)
   var beats = List<Voice>()

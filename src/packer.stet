@@ -16,6 +16,20 @@ pub fn TooLarge.needed(self) -> Int { image.frame_size + @score + @passages + @s
 // The starts and the marked passages have to be in order, and inside the recording.
 pub fn pack(recording: Recording, starts: [Samples], marked: [Span], settings: Settings) -> Chip
     fails TooLarge {
+  // The score has every beat, on its own sample, and nothing else.
+  claim if succeeds { result.score.size == starts.size }
+  claim if succeeds {
+    every i, cue in result.score { cue.start == starts[i] }
+  }
+
+  // Each marked passage is stored whole, in its own place.
+  claim if succeeds { result.passages.size == marked.size }
+  claim if succeeds {
+    every i, passage in result.passages {
+      passage.start == marked[i].start and passage.end() == marked[i].end
+    }
+  }
+
   cutter = Sampler(recording.rate, settings.bank_rate)
   measured = beats.measure(recording, starts, marked, cutter)
   candidates = fit_to_store(measured)

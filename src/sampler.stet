@@ -56,6 +56,8 @@ pub simd fn Sampler.thin(self, samples: [i16], span: Span) -> List<F32> {
 
 // Returns the span as the chip stores it.
 pub fn Sampler.sound(self, samples: [i16], span: Span) -> Sound {
+  claim result.length == span.length() and result.stride == @stride
+
   // The filter can overshoot full scale.
   codes = @thin(samples, span).map(value => {
     mulaw.compress(i16(value.round().to_int_clamped(-32_768, 32_767)))

@@ -16,10 +16,22 @@ pub type Spectrum = [u8; cells]
 pub const max_distance = cells * 255 * 255
 pub type Distance = Int where 0 <= it <= max_distance
 
+pub spec fn squared_difference(a: Spectrum, b: Spectrum) -> Int { sum_of_squares(a, b, cells) }
+
+// The sum of the squared differences between the first `count` cells.
+spec fn sum_of_squares(a: Spectrum, b: Spectrum, count: Int) -> Int {
+  if not (0 < count <= cells) { return 0 }
+  difference = Int(a[count - 1]) - Int(b[count - 1])
+  sum_of_squares(a, b, count - 1) + difference * difference
+}
+
 pub inline fn distance(a: Spectrum, b: Spectrum) -> Distance {
+  claim result == squared_difference(a, b)
+
   var total: i32 = 0
   for k in 0..cells {
     invariant 0 <= total <= k * 255 * 255
+    invariant total == sum_of_squares(a, b, k)
 
     difference = i32(a[k]) - i32(b[k])
     total += difference * difference
