@@ -31,10 +31,12 @@ pub simd fn closest(beat: Spectrum, examples: [Spectrum]) -> Size {
   best
 }
 
-// Returns the positions of at most `max_count` beats, whose sizes add up to no more than `budget`.
-// There are none only if no beat fits.
+// Returns the positions of at most `max_count` beats, in order, whose sizes add up to no more than
+// `budget`. There are none only if no beat fits.
 pub fn choose(beats: [Spectrum], sizes: [Size], budget: Size, max_count: Size) -> List<Size> {
   require sizes.size == beats.size, max_count >= 1, sizes.all(size => size >= 1)
+
+  claim total_size(result, sizes) <= budget
 
   sample = draw_sample(sizes)
   sampled = sample.map(at => beats[at])
@@ -48,7 +50,7 @@ pub fn choose(beats: [Spectrum], sizes: [Size], budget: Size, max_count: Size) -
     bank.grow(beats, sizes, sample, max_count)  // The new examples may have left more room.
   }
 
-  bank.chosen
+  bank.chosen.sorted()
 }
 
 // Returns the positions of some beats, and always of the smallest. Taking every nth one could fall
@@ -80,8 +82,17 @@ simd fn benefit(example: Spectrum, beats: [Spectrum], distances: [Distance]) -> 
 
 type Bank { chosen: List<Size>, spare: Size }
 
+// The bytes that are used and the bytes that are spare, which no step may change the sum of.
+spec fn Bank.budget(self, sizes: [Size]) -> Int { total_size(@chosen, sizes) + @spare }
+
+pub spec fn total_size(chosen: [Size], sizes: [Size]) -> Int {
+  chosen.sum(at => sizes.get(at) else 0)
+}
+
 // Keeps adding the beat that does the most good for each of its bytes.
 fn Bank.grow(edit self, beats: [Spectrum], sizes: [Size], sample: [Size], max_count: Size) {
+  claim @budget(sizes) == (old self).budget(sizes)
+
   sampled = sample.map(at => beats[at])
   while @chosen.size < max_count {
     examples = @chosen.map(at => beats[at])
@@ -100,6 +111,8 @@ fn Bank.grow(edit self, beats: [Spectrum], sizes: [Size], sample: [Size], max_co
 // Replaces each example with the member of its group that's nearest the group's mean, among those
 // that there's room for. Returns whether any changed.
 fn Bank.move_to_centers(edit self, beats: [Spectrum], sizes: [Size]) -> Bool {
+  claim @budget(sizes) == (old self).budget(sizes)
+
   examples = @chosen.map(at => beats[at])
   var members = List.filled(examples.size, List<Size>()), has_moved = false
   for at, group in parallel.map(beats, beat => closest(beat, examples)) { members[group].push(at) }

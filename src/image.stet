@@ -25,12 +25,35 @@ const version = 1
 pub const frame_size = 27
 
 pub fn example_size(length: Samples, stride: Stride) -> Size { 5 + length.ceil_div(stride) }
-pub fn passage_size(length: Samples, stride: Stride) -> Size { 4 + example_size(length, stride) }
+pub fn passage_size(sound: Sound) -> Size { 9 + sound.codes.size }
+
+// How many bytes the image of a chip has.
+pub spec fn size_of(contents: Chip) -> Int {
+  frame_size
+    + contents.examples.sum(sound => 5 + sound.codes.size)
+    + contents.passages.sum(passage => 9 + passage.sound.codes.size)
+    + size_of_cues(contents.score.map(cue => Int(cue.start)), contents.score.size)
+}
+
+// How many bytes the first `count` cues with these starts have.
+pub spec fn size_of_cues(starts: [Int], count: Int) -> Int {
+  if not (0 < count <= starts.size) { return 0 }
+  gap = starts[count - 1] - if count == 1 { 0 } else { starts[count - 2] }
+  size_of_cues(starts, count - 1) + 2 + leb128.encoding(max(gap, 0)).size
+}
 
 // The bytes that cues with these starts take, whichever examples and gains they get.
 pub fn score_size(starts: [Samples]) -> Size {
+  claim result == size_of_cues(starts, starts.size)
+
   var size = 0, previous = 0
-  for start in starts {
+  for i, start in starts {
+    invariant size == size_of_cues(starts, i) and previous == if i == 0 { 0 } else { starts[i - 1] }
+
+    prove varint_size(start - previous) == leb128.encoding(max(start - previous, 0)).size by {
+      unfold leb128.encoding 5
+    }
+
     size += 2 + varint_size(start - previous)
     previous = start
   }
@@ -47,6 +70,8 @@ table varint_size(n: Int) -> Size {
 }
 
 pub fn encode(contents: Chip) -> List<u8> {
+  claim result.size == size_of(contents)
+
   var out = copy magic.bytes
   out.push(version)
   out.put_le32(u32(contents.rate))
@@ -66,6 +91,8 @@ pub fn encode(contents: Chip) -> List<u8> {
 }
 
 fn put_sound(edit out: List<u8>, sound: Sound) {
+  claim out.size == old out.size + 5 + sound.codes.size
+
   out.put_le32(u32(sound.length))
   out.push(u8(sound.stride))
   out.extend(sound.codes)
@@ -74,7 +101,11 @@ fn put_sound(edit out: List<u8>, sound: Sound) {
 fn put_score(edit out: List<u8>, score: [Cue]) {
   proved require every i in 1..score.size { score[i - 1].start < score[i].start }
 
+  claim out.size == old out.size + size_of_cues(score.map(cue => Int(cue.start)), score.size)
+
   for i, cue in score {
+    invariant out.size == old out.size + size_of_cues(score.map(each => Int(each.start)), i)
+
     leb128.put(edit out, u64(cue.start - if i == 0 { 0 } else { score[i - 1].start }))
     out.extend([cue.example, cue.gain])
   }

@@ -34,7 +34,7 @@ test "the parts' sizes add up to the image's" (sketch: Sketch, spread: u16) {
   expect encode(contents).size
     == frame_size
       + contents.examples.sum(sound => example_size(sound.length, sound.stride))
-      + contents.passages.sum(passage => passage_size(passage.sound.length, passage.sound.stride))
+      + contents.passages.sum(passage => passage_size(passage.sound))
       + score_size(contents.score.map(cue => cue.start))
 }
 

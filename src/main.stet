@@ -14,6 +14,13 @@ import ./report
 import ./sampler
 import ./wav
 
+// An image is only saved if it fits the memory that the command line gave.
+claim before io.save(_, bytes, _) {
+  any cli.read<Command>(_, _, _, _, _) returned command {
+    command is :pack(_, options) and bytes.size <= options.memory.bytes
+  }
+}
+
 // Reduces a locomotive recording to a few beats and a score, for a model's sound chip.
 type Command =
   | beats(recording: cli.File, BeatsOptions)  // list the exhaust beats in a WAV file

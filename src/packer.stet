@@ -16,6 +16,9 @@ pub fn TooLarge.needed(self) -> Int { image.frame_size + @score + @passages + @s
 // The starts and the marked passages have to be in order, and inside the recording.
 pub fn pack(recording: Recording, starts: [Samples], marked: [Span], settings: Settings) -> Chip
     fails TooLarge {
+  // The whole image fits.
+  claim if succeeds { image.size_of(result) <= settings.memory }
+
   // The score has every beat, on its own sample, and nothing else.
   claim if succeeds { result.score.size == starts.size }
   claim if succeeds {
@@ -34,28 +37,36 @@ pub fn pack(recording: Recording, starts: [Samples], marked: [Span], settings: S
   measured = beats.measure(recording, starts, marked, cutter)
   candidates = fit_to_store(measured)
   sizes = candidates.map(beat => image.example_size(beat.span.length(), cutter.stride))
+  passages = cut_passages(recording, marked, cutter)
 
   // No beat or passage is ever dropped to save memory, so the examples get what they leave.
   least = TooLarge {
     score: image.score_size(starts),
-    passages: marked.sum(span => image.passage_size(span.length(), cutter.stride)),
+    passages: passages.sum(passage => image.passage_size(passage.sound)),
     smallest_example: sizes.min() else 0,
   }
 
   if least.needed() > settings.memory { fail least }
   budget = settings.memory - image.frame_size - least.score - least.passages
   chosen = groups.choose(candidates.map(beat => beat.spectrum), sizes, budget, chip.max_examples)
-  examples = chosen.sorted().map(at => candidates[at])
-  Chip {
-    rate: recording.rate,
-    length: recording.samples.size,
-    examples: examples.map(beat => cutter.sound(recording.samples, beat.span)),
-    passages: marked.map(span => Passage {
-      start: span.start,
-      sound: cutter.sound(recording.samples, span),
-    }),
-    score: beats.score(measured, examples),
+  examples = chosen.map(at => candidates[at])
+  sounds = examples.map(beat => cutter.sound(recording.samples, beat.span))
+  score = beats.score(measured, examples)
+
+  prove every i, sound in sounds { 5 + sound.codes.size == sizes[chosen[i]] }
+  prove sounds.map(sound => 5 + sound.codes.size) == chosen.map(at => Int(sizes.get(at) else 0))
+  prove sounds.sum(sound => 5 + sound.codes.size) == groups.total_size(chosen, sizes)
+  prove score.map(cue => Int(cue.start)) == starts
+  Chip { rate: recording.rate, length: recording.samples.size, examples: sounds, passages, score }
+}
+
+fn cut_passages(recording: Recording, marked: [Span], cutter: Sampler) -> List<Passage> {
+  claim result.size == marked.size
+  claim every i, passage in result {
+    passage.start == marked[i].start and passage.end() == marked[i].end
   }
+
+  marked.map(span => Passage { start: span.start, sound: cutter.sound(recording.samples, span) })
 }
 
 // Returns the beats that may become examples. A covered one has some of a whistle in it, so it's

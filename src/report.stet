@@ -31,7 +31,7 @@ pub fn summary(contents: Chip, image_size: Size) -> Text {
 
   for number, passage in contents.passages {
     sound = passage.sound
-    size = image.passage_size(sound.length, sound.stride)
+    size = image.passage_size(sound)
     text.add("passage {number}: {seconds(sound.length, rate)} s, {size} bytes, ")
     text.add("from {seconds(passage.start, rate)} s\n")
   }
