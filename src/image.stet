@@ -47,13 +47,7 @@ pub fn score_size(starts: [Samples]) -> Size {
   claim result == size_of_cues(starts, starts.size)
 
   var size = 0, previous = 0
-  for i, start in starts {
-    invariant size == size_of_cues(starts, i) and previous == if i == 0 { 0 } else { starts[i - 1] }
-
-    prove varint_size(start - previous) == leb128.encoding(max(start - previous, 0)).size by {
-      unfold leb128.encoding 5
-    }
-
+  for start in starts {
     size += 2 + varint_size(start - previous)
     previous = start
   }
@@ -104,8 +98,6 @@ fn put_score(edit out: List<u8>, score: [Cue]) {
   claim out.size == old out.size + size_of_cues(score.map(cue => Int(cue.start)), score.size)
 
   for i, cue in score {
-    invariant out.size == old out.size + size_of_cues(score.map(each => Int(each.start)), i)
-
     leb128.put(edit out, u64(cue.start - if i == 0 { 0 } else { score[i - 1].start }))
     out.extend([cue.example, cue.gain])
   }

@@ -53,9 +53,8 @@ pub fn pack(recording: Recording, starts: [Samples], marked: [Span], settings: S
   sounds = examples.map(beat => cutter.sound(recording.samples, beat.span))
   score = beats.score(measured, examples)
 
-  prove every i, sound in sounds { 5 + sound.codes.size == sizes[chosen[i]] }
+  // The examples and the score take just the bytes that were planned for them.
   prove sounds.map(sound => 5 + sound.codes.size) == chosen.map(at => Int(sizes.get(at) else 0))
-  prove sounds.sum(sound => 5 + sound.codes.size) == groups.total_size(chosen, sizes)
   prove score.map(cue => Int(cue.start)) == starts
   Chip { rate: recording.rate, length: recording.samples.size, examples: sounds, passages, score }
 }

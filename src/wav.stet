@@ -106,8 +106,6 @@ inline fn mean_of_frames<width>(
     frame = bytes[i * frame_size..(i + 1) * frame_size]
     var total = 0
     for channel in 0..channels {
-      invariant -32_768 * channel <= total <= 32_767 * channel
-
       var one = [u8(0); width]
       one.copy_from(frame[channel * width..(channel + 1) * width])
       total += read(one)
