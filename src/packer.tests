@@ -2,6 +2,7 @@ import ./locomotive { Timbre, Track }
 import ./mixer
 import ./mulaw
 import ./onsets
+import ./spectrum
 
 const starts: List<Samples> = List.filled_by(12, i => 501 + 2000 * i + i * i % 7)
 
@@ -134,4 +135,18 @@ test "a recording that's marked throughout is played as it is" {
   expect contents.score.map(cue => cue.start) == starts
   expect played(contents)
     == engine().recording().samples.map(sample => mulaw.expand(mulaw.compress(sample)))
+}
+
+// The proof is about the spectra that `score` is given. This checks that they're the stored
+// sounds'.
+test "no stored example is closer to a beat than the one that it plays" {
+  samples = engine().recording().samples
+  contents = packed(engine(), each(4500, 6500, 11_000))
+  analyzer = spectrum.Analyzer(8000.0)
+  stored = contents.examples.map(sound => analyzer.spectrum(mixer.expand(sound).map(x => F32(x))))
+  for i, cue in contents.score {
+    beat = samples[cue.start..starts.get(i + 1) else samples.size]
+    heard = analyzer.spectrum(beat.map(x => F32(x)))
+    expect stored.find_min_by(example => spectrum.distance(heard, example)) == Int(cue.example)
+  }
 }
