@@ -13,3 +13,19 @@
 4. A whistle or other marked passage always keeps its own sound.
 5. Another wheel speed changes when the sounds start, and never their pitch.
 6. A damaged file is refused, and my recording is never overwritten.
+
+## Other rules
+- A recording's sample rate has to be from 1,000 to 1,000,000 Hz. It's cut to 16 bits, and floats beyond full scale are clipped. A WAV file that's shorter than its header says is refused.
+- The bank's rate is the recording's, divided by the largest whole number that keeps it at or above `--bank-rate`. That goes for passages too.
+- Any sudden rise counts as a beat, even a clank or the start of a whistle. Of two rises within about 30 ms, only the larger counts. One in the recording's last 20 ms may be missed.
+- An example lasts until the next beat or marked passage, and for 400 ms at most. Steady background sound isn't kept between beats.
+- "Closest" is the least squared difference between spectra of 16 bands in 6 slices of time, taken before companding and whatever the loudness. The earlier example wins a tie.
+- The bank has at most 256 examples, and never two with the same spectrum.
+- No beat or passage is dropped to save memory. If they don't fit with one example, the refusal says how much would do.
+- A gain matches the loudness of a beat's first 40 ms, in steps of 0.38 dB, and stops at 48 dB either way.
+- A beat whose first 40 ms overlap a passage isn't stored as an example, unless all beats are like that. Its gain makes it no louder than the last clear beat before it, or else the first one after.
+- Marks go to the nearest sample, and ones that overlap are joined. One that goes past the end or holds no sample is refused.
+- A recording with no beats is refused, unless it has a mark.
+- At another speed, a start is rounded down to a whole sample. A beat fades out over the 20 ms after the next one starts. If its example ends first, it fades over as long as the silence that follows, from 20 ms up to half its length.
+- A passage is never cut short. At a high speed passages may overlap, and the output runs on to the last one's end. A sum beyond full scale is clipped.
+- The same recording and options always give the same image.
