@@ -1,5 +1,4 @@
 // Splits a recording into four frequency bands, which are filtered side by side in one vector.
-import arrays
 import math { pi }
 import ./audio { Rate }
 
@@ -66,7 +65,8 @@ pub simd fn RunningFilters.mean_power(edit self, samples: [i16]) -> PerBand {
 
   @band_pass.flush_if_faint()
   @high_pass.flush_if_faint()
-  arrays.map(total, sum => sum / F32(samples.size) + power_floor)
+  for edit power in total { power = power / F32(samples.size) + power_floor }
+  total
 }
 
 // The coefficients of a second-order filter for each band.

@@ -3,7 +3,6 @@
 // The recording is split into four frequency bands, so that neither rumble nor hiss can hide a
 // beat. A first pass finds the moments at which the bands grow louder, to the nearest hop of 5 ms.
 // A second looks around each of those for the sample at which the quiet gives way to the loud.
-import arrays
 import parallel
 import ./audio { Rate, Recording, Samples }
 import ./filters { Filters, PerBand, RunningFilters, bands }
@@ -123,5 +122,6 @@ fn mean_of(powers: [PerBand]) -> PerBand {
     for band in 0..bands { total[band] += power[band] }
   }
 
-  arrays.map(total, sum => sum / F32(powers.size))
+  for edit power in total { power /= F32(powers.size) }
+  total
 }

@@ -1,5 +1,4 @@
 // Describes a beat by its spectrum, so that beats can be compared whatever their loudness.
-import arrays
 import math { pi, tau }
 
 const bands = 16
@@ -49,7 +48,9 @@ pub fn mean(spectra: [Spectrum]) -> Spectrum {
     for k in 0..cells { totals[k] += one[k] }
   }
 
-  arrays.map(totals, total => u8((total + spectra.size / 2) / spectra.size))
+  var center: Spectrum = [0; cells]
+  for k, total in totals { center[k] = u8((total + spectra.size / 2) / spectra.size) }
+  center
 }
 
 const min_frame_seconds = 0.016
@@ -125,12 +126,18 @@ pub simd fn Analyzer.spectrum(self, sound: [F32]) -> Spectrum {
     }
   }
 
+  shares_of(energy)
+}
+
+fn shares_of(energy: [F32; cells]) -> Spectrum {
+  var shares: Spectrum = [0; cells]
   total = math.sum(energy)
-  if total == 0.0 { return [0; cells] }
-  arrays.map(
-    energy,
-    part => u8((255.0 * (part / total).sqrt().sqrt()).round().to_int_clamped(0, 255)),
-  )
+  if total == 0.0 { return shares }
+  for k, part in energy {
+    shares[k] = u8((255.0 * (part / total).sqrt().sqrt()).round().to_int_clamped(0, 255))
+  }
+
+  shares
 }
 
 // A fast Fourier transform in place, which leaves bin n at the index whose bits are n's reversed.
