@@ -5,6 +5,7 @@
 - **May the bank have a lower sample rate than the recording?** I took it that it may, since one two-second whistle at 44,100 Hz would overflow the chip. Start times still count the recording's own samples. `--bank-rate` with the recording's rate stores every sample.
 - **What happens to the beats under a whistle?** A marked passage is kept whole, with the beats that were recorded in it. Those beats are in the score too, but the mixer silences beats while a passage sounds. So nothing is heard twice, and at a lower speed the engine runs on when the whistle has ended. During a passage, the engine is heard at its recorded speed.
 - **Should whistles be found automatically?** I took "marked" to mean that the user marks them.
+- **How is my recording told from an earlier output?** It can have any name or format, so `-o` only replaces what chuff wrote itself. For that, `play` puts its name in the WAV header. A WAV file from an earlier version of `play` has none, so it has to be removed by hand. A file that `play` wrote still counts as an output if I go on to pack it.
 
 ## Rules that must always hold
 1. The bank and the score together fit the chip's memory. If they can't, I'm told so and nothing is written.
@@ -28,4 +29,5 @@
 - A recording with no beats is refused, unless it has a mark.
 - At another speed, a start is rounded down to a whole sample. A beat fades out over the 20 ms after the next one starts. If its example ends first, it fades over as long as the silence that follows, from 20 ms up to half its length.
 - A passage is never cut short. At a high speed passages may overlap, and the output runs on to the last one's end. A sum beyond full scale is clipped.
+- `-o` replaces only an empty file, a chip image (even a damaged one), or a WAV file with just the header and size that `play` gave it, and never the command's own input. It refuses any other file, or one that it can't read. It looks just before it starts writing, so a file that's put there after that isn't noticed.
 - The same recording and options always give the same image.

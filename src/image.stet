@@ -110,8 +110,11 @@ pub table Problem | message: Str {
   malformed       | "the image's bank or score is impossible"
 }
 
+// Whether these are the first bytes of an image, which may be damaged.
+pub fn has_magic(head: [u8]) -> Bool { head.starts_with(magic) }
+
 pub fn decode(bytes: [u8]) -> Chip fails Problem {
-  if not bytes.starts_with(magic) { fail :not_an_image }
+  if not has_magic(bytes) { fail :not_an_image }
   if bytes.size < frame_size { fail :bad_checksum }
   if bytes[magic.size] != version { fail :unknown_version }
   end = bytes.size - 4

@@ -21,6 +21,19 @@ claim before io.save(_, bytes, _) {
   }
 }
 
+// No command changes a file except by saving it, once `refuse_to_replace` has let it go.
+claim never uses files except [files.read, io.save, io.save_or_print]
+
+claim before io.save(path, _, _) {
+  last refuse_to_replace(checked) returned _ and checked.path() == path
+}
+
+claim before io.save_or_print(out, _) {
+  if out is some(path) {
+    last refuse_to_replace(checked) returned _ and checked.path() == path
+  }
+}
+
 // Reduces a locomotive recording to a few beats and a score, for a model's sound chip.
 type Command =
   | beats(recording: cli.File, BeatsOptions)  // list the exhaust beats in a WAV file
@@ -104,6 +117,26 @@ fn refuse_to_overwrite(input: cli.File, output: cli.File) {
   }
 }
 
+// A recording may have any name and any format, so the only files that are replaced are the two
+// kinds that chuff writes.
+fn refuse_to_replace(output: cli.File) {
+  is_free = is_replaceable(output.path()) catch e { fail lost_output(e.unquoted()) }
+  if not is_free {
+    fail bad_input("{output.text()}: chuff didn't write this file, so it won't replace it")
+  }
+}
+
+fn is_replaceable(path: Path) -> Bool fails io.Error {
+  // An empty file has nothing to lose, and reading from a pipe or a terminal would wait.
+  stat = io.stat(path) else return true
+  if stat.size == 0 or stat.kind is :pipe | :char_device { return true }
+
+  file = io.open(path)
+  size = file.size()
+  head = file.read_exact(0, min(size, wav.header_size)) else return false
+  image.has_magic(head) or wav.is_own_file(head, size)
+}
+
 fn print(text: Str) {
   io.with_stdout(add => add(text)) catch e { fail lost_output(e.unquoted()) }
 }
@@ -132,6 +165,7 @@ fn pack(file: cli.File, options: PackOptions) {
   }
 
   bytes = image.encode(contents)
+  refuse_to_replace(options.out)
   io.save(options.out.path(), bytes) catch e { fail lost_output(e.unquoted()) }
   print(report.summary(contents, bytes.size))
 }
@@ -148,6 +182,7 @@ fn play(file: cli.File, options: PlayOptions) {
   length = wav.Length.of(plan.length)
     else fail cannot_do("at that speed the sound is too long for a WAV file")
 
+  if options.out.file() is some(out) { refuse_to_replace(out) }
   io.save_or_print(options.out.path(), add => {
     add(wav.header(contents.rate, length))
     mixer.play(contents, plan, block => add(wav.sample_bytes(block)))

@@ -5,8 +5,22 @@ import server/scenarios {
 import ./chip { Cue, Passage, Sound }
 import ./locomotive { Track }
 
+// As a recorder would write it, with nothing to say that it came from chuff.
 fn wav_file(recording: Recording) -> List<u8> {
-  wav.header(recording.rate, recording.samples.size) + wav.sample_bytes(recording.samples)
+  (rate, size) = (u32(recording.rate), u32(2 * recording.samples.size))
+  concat([
+    "RIFF",
+    (36 + size).le_bytes(),
+    "WAVE",
+    "fmt ",
+    [16, 0, 0, 0, 1, 0, 1, 0],
+    rate.le_bytes(),
+    (2 * rate).le_bytes(),
+    [2, 0, 16, 0],
+    "data",
+    size.le_bytes(),
+    wav.sample_bytes(recording.samples),
+  ])
 }
 
 // One second, with three beats.
@@ -167,4 +181,47 @@ test "a mark that can't be kept is refused" with scenarios {
     expect run_command("pack in.wav -o e.chip --mark 0-1 --memory 8000").exit_code == 1
     expect read_file_bytes("e.chip") is none
   })
+}
+
+fn not_replaced(name: Str) -> CommandResult {
+  refusal(2, "{name}: chuff didn't write this file, so it won't replace it")
+}
+
+test "playing an image doesn't replace the recording that it came from" with scenarios {
+  with_tool(() => {
+    expect run_command("pack in.wav -o e.chip").exit_code == 0
+    expect run_command("play e.chip -o in.wav") == not_replaced("in.wav")
+    expect read_file_bytes("in.wav") == wav_file(engine())
+  })
+}
+
+test "no command replaces a recording, whatever its name or format" with scenarios {
+  own = wav.header(8000, 2) + wav.sample_bytes([1, 2])
+  recordings = [wav_file(engine()), copy "fLaC".bytes, copy "C".bytes, own + [3, 0]]
+  with_tool(
+    () => for command in ["pack in.wav", "play small.chip"] {
+      for name in ["other.wav", "other.chip"] {
+        for recording in recordings {
+          write_file(name, recording)
+          expect run_command("{command} -o {name}") == not_replaced(name)
+          expect read_file_bytes(name) == recording
+        }
+      }
+    }
+  )
+}
+
+test "an earlier output, a damaged image or an empty file is replaced" with scenarios {
+  with_tool(
+    () => for command in ["pack in.wav", "play small.chip"] {
+      expect run_command("{command} -o new").exit_code == 0
+      expect run_command("play small.chip -o slow.wav --speed 50").exit_code == 0
+      write_file("damaged.chip", image.encode(small_chip())[..9])
+      write_file("empty", "")
+      for name in ["slow.wav", "damaged.chip", "empty"] {
+        expect run_command("{command} -o {name}").exit_code == 0
+        expect read_file_bytes(name) == read_file_bytes("new")
+      }
+    }
+  )
 }

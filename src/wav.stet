@@ -123,14 +123,16 @@ fn from_float(value: F64) -> i16 fails Problem {
   i16((value * 32_768.0).to_int_clamped(-32_768, 32_767))
 }
 
+pub const header_size = 70
+
 // The most samples that fit in a 16-bit file, whose size after its first 8 bytes has to fit a u32.
-pub const max_length = (0xffff_ffff - 36) / 2
+pub const max_length = (0xffff_ffff - (header_size - 8)) / 2
 pub type Length = Int where 0 <= it <= max_length
 
 // Returns the start of a 16-bit mono file, which that many samples have to follow.
 pub fn header(rate: Rate, length: Length) -> List<u8> {
   var out = copy "RIFF".bytes
-  out.put_le32(u32(36 + 2 * length))
+  out.put_le32(u32(header_size - 8 + 2 * length))
   out.extend("WAVEfmt ")
   out.put_le32(16)
   out.put_le16(pcm_tag)
@@ -139,9 +141,25 @@ pub fn header(rate: Rate, length: Length) -> List<u8> {
   out.put_le32(u32(2 * rate))  // bytes per second
   out.put_le16(2)              // bytes per frame
   out.put_le16(16)             // bits per sample
+
+  // Naming the software that made the file is what tells it from a recording.
+  out.extend("LIST")
+  out.put_le32(18)
+  out.extend("INFOISFT")
+  out.put_le32(6)
+  out.extend("chuff\0")
+
   out.extend("data")
   out.put_le32(u32(2 * length))
   out
+}
+
+// Whether a file of this size, with these first bytes, has just the header that `header` would give
+// it. The name isn't enough, since an editor may keep that when it saves something else there.
+pub fn is_own_file(head: [u8], size: Size) -> Bool {
+  rate = Rate.of(head.le32(24) else return false) else return false
+  length = Length.of((size - header_size) / 2) else return false
+  size == header_size + 2 * length and head.starts_with(header(rate, length))
 }
 
 pub fn sample_bytes(samples: [i16]) -> List<u8> {

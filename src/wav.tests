@@ -57,3 +57,31 @@ test "a file that can't be used is refused, with the reason" {
   file = header(8000, 2) + sample_bytes([1, 2])
   for size in 12..file.size { expect decode(file[..size]) fails :truncated }
 }
+
+test "the header, worked by hand" {
+  expect header(8000, 3) == concat([
+    "RIFF",
+    [68, 0, 0, 0],
+    "WAVE",
+    chunk("fmt ", [1, 0, 1, 0, 0x40, 0x1f, 0, 0, 0x80, 0x3e, 0, 0, 2, 0, 16, 0]),
+    chunk("LIST", concat(["INFO", chunk("ISFT", "chuff\0")])),
+    "data",
+    [6, 0, 0, 0],
+  ])
+
+  expect header(8000, max_length).le32(4) == 0xffff_fffe
+}
+
+test "a file is its own only with the very header and size that it wrote" (
+  rate: Rate,
+  length: Length,
+) {
+  (head, size) = (header(rate, length), header_size + 2 * length)
+  expect head.size == header_size and is_own_file(head, size)
+  expect [-2, -1, 1, 2].all(more => not is_own_file(head, size + more))
+  for at in 0..head.size {
+    var changed = copy head
+    changed[at] ^= 1
+    expect not is_own_file(changed, size) and not is_own_file(head[..at], at)
+  }
+}

@@ -19,4 +19,6 @@ grep -q 'needs at least' error
 "$PROGRAM" beats hour.wav | tail -n +2 | cut -f1 > found
 [ "$(wc -l < found)" = $((60 * 327)) ]
 "$PROGRAM" show hour.chip --score | grep example | cut -f1 | cmp - found
-[ "$("$PROGRAM" play hour.chip -o - | wc -c)" = "$(wc -c < hour.wav)" ]
+
+# It has as many samples as the recording, and 26 bytes that say that chuff wrote it.
+[ "$("$PROGRAM" play hour.chip -o - | wc -c)" = $(($(wc -c < hour.wav) + 26)) ]
