@@ -225,3 +225,41 @@ test "an earlier output, a damaged image or an empty file is replaced" with scen
     }
   )
 }
+
+fn saved_chip(name: Str) -> Chip {
+  image.decode(read_file_bytes(name) else panic("it was saved"))
+}
+
+test "--bank-rate sets how many samples are stored, and moves no start" with scenarios {
+  (option, stride) =
+    each(("", 4), ("--bank-rate 11026", 3), ("--bank-rate 4000", 11), ("--bank-rate 44100", 1))
+
+  var track = Track(44_100, 44_100)
+  for start in [2001, 30_003] { track.add_beat(start, :bright) }
+  with_tool(() => {
+    write_file("cd.wav", wav_file(track.recording()))
+    expect run_command("pack cd.wav -o e.chip --mark 0.5-0.6 {option}").exit_code == 0
+    contents = saved_chip("e.chip")
+    expect contents.score.map(cue => cue.start) == [2001, 30_003]
+    expect contents.examples.map(sound => (sound.length, sound.stride))
+      == [(17_640, stride), (14_097, stride)]
+    expect contents.passages.map(passage => (passage.start, passage.end(), passage.sound.stride))
+      == [(22_050, 26_460, stride)]
+
+    expect run_command("play e.chip -o out.wav") == CommandResult {}
+    output = wav.decode(read_file_bytes("out.wav") else [])
+    expect output.rate == 44_100 and output.samples.size == 44_100
+    for start in [2001, 30_003] {
+      expect output.samples[start - 1] == 0 and output.samples[start] != 0
+    }
+  })
+}
+
+test "the memory is 64K unless it's given" with scenarios {
+  with_tool(() => {
+    write_file("long.wav", wav_file(Recording { rate: 1000, samples: List.filled(65_501, i16(0)) }))
+    expect run_command("pack long.wav -o e.chip --mark 0-65.501").exit_code == 1
+    expect run_command("pack long.wav -o e.chip --mark 0-65.5").exit_code == 0
+    expect read_file_bytes("e.chip")?.size == 65_536
+  })
+}

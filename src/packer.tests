@@ -1,3 +1,4 @@
+import ./audio { Rate }
 import ./locomotive { Timbre, Track }
 import ./mixer
 import ./mulaw
@@ -148,5 +149,71 @@ test "no stored example is closer to a beat than the one that it plays" {
     beat = samples[cue.start..starts.get(i + 1) else samples.size]
     heard = analyzer.spectrum(beat.map(x => F32(x)))
     expect stored.find_min_by(example => spectrum.distance(heard, example)) == Int(cue.example)
+  }
+}
+
+// Beats at uneven times, one of them before a long silence, and a whistle from 0.95 to 1.2 s.
+fn uneven_engine(rate: Rate) -> (Recording, List<Samples>, Span) {
+  times = [3, 130, 700, 810, 1000, 1260, 1390, 1470].map(ms => Samples(ms * rate / 1000 + 1))
+  passage = Span { start: 95 * rate / 100 + 1, end: 12 * rate / 10 }
+  var track = Track(rate, 16 * rate / 10)
+  for i, start in times {
+    track.add_beat(start, Timbre.all[i % 3], 6000.0 - 500.0 * F64(i))
+  }
+
+  track.add_tone(passage.start, passage.end, 900.0, 12_000.0)
+  (track.recording(), times, passage)
+}
+
+// This works out each beat from NOTES.md, and finds each example's beat by its stored bytes.
+test "in a thinned bank, each beat plays the closest stored beat, at its own loudness" {
+  (rate, bank_rate, stride) = each((44_100, 11_025, 4), (48_000, 7000, 6))
+  (recording, times, passage) = uneven_engine(rate)
+  contents = pack(recording, times, [passage], Settings { memory: each(5500, 9000), bank_rate })
+
+  cutter = Sampler(rate, bank_rate)
+  spans = List.filled_by(times.size, i => {
+    next = if i == 3 { passage.start } else { times.get(i + 1) else recording.samples.size }
+    Span { start: times[i], end: min(next, times[i] + rate * 2 / 5) }
+  })
+
+  sources = contents.examples.map(example => {
+    spans.find_where(span => cutter.sound(recording.samples, span) == example)
+      else panic("each example is a real beat")
+  })
+
+  expect 2 <= sources.size < 7 and not sources.has(4)
+  expect contents.examples.all(example => example.stride == stride)
+
+  thinned = spans.map(span => cutter.thin(recording.samples, span))
+  spectra = thinned.map(sound => spectrum.Analyzer(F64(rate) / F64(stride)).spectrum(sound))
+  levels = thinned.map(sound => loudness(sound[..rate / 25 / stride].map(whole_sample)))
+  for i, cue in contents.score {
+    closest = sources.find_min_by(at => spectrum.distance(spectra[i], spectra[at]))
+    expect cue.start == times[i] and closest == Int(cue.example)
+
+    // The whistle covers beat 4, which is held to the loudness of beat 3.
+    wanted = levels[if i == 4 { 3 } else { i }] - levels[sources[cue.example]]
+    expect (0.3763 * F64(Int(cue.gain) - 128) - wanted).abs() < 0.3
+  }
+}
+
+fn whole_sample(value: F32) -> i16 { i16(value.round().to_int_clamped(-32_768, 32_767)) }
+
+test "in a thinned bank, a whistle keeps its pitch and its place at any speed" {
+  var track = Track(44_100, 20_000)
+  passage = Span { start: 5001, end: 15_002 }
+  track.add_tone(passage.start, passage.end, 900.0, 12_000.0)
+  contents = pack(track.recording(), [], [passage], Settings { memory: 4000, bank_rate: 11_025 })
+
+  speed = each(50, 100, 300)
+  start = passage.start * 100 / speed
+  output = played(contents, speed)
+  expect output[..start].all(x => x == 0) and output[start + passage.length()..].all(x => x == 0)
+
+  // It's off by over 1500 if it's one sample early or late. The filter rounds off its two ends.
+  original = track.recording().samples[passage.start..passage.end]
+  for age in 8..original.size - 8 {
+    expect (Int(output[start + age]) - original[age]).abs() < 700
   }
 }
