@@ -63,8 +63,58 @@ table varint_size(n: Int) -> Size {
   else          => 5
 }
 
+// Every chip reads back from its image, with the same starts, gains and sounds.
+pub proof fn reads_back(contents: Chip) { claim decode(encode(contents)) == contents }
+
+// Whether these bytes are the chip's image, in the layout at the top of this file.
+pub spec fn is_image_of(bytes: [u8], contents: Chip) -> Bool {
+  body = magic.bytes + [version] + chip_bytes(contents)
+  bytes == body + le32_bytes(Int(crc.crc32_of(0, body)))
+}
+
+spec fn chip_bytes(contents: Chip) -> List<u8> {
+  header_bytes(contents)
+    + contents.examples.flat_map(sound_bytes)
+    + contents.passages.flat_map(passage_bytes)
+    + cues_bytes(contents.score, 0)
+}
+
+// The part of the header that follows the version.
+spec fn header_bytes(contents: Chip) -> List<u8> {
+  le32_bytes(contents.rate)
+    + le32_bytes(contents.length)
+    + le16_bytes(contents.examples.size)
+    + le32_bytes(contents.passages.size)
+    + le32_bytes(contents.score.size)
+}
+
+spec fn sound_bytes(sound: Sound) -> List<u8> {
+  le32_bytes(sound.length) + [u8(sound.stride)] + sound.codes
+}
+
+spec fn passage_bytes(passage: Passage) -> List<u8> {
+  le32_bytes(passage.start) + sound_bytes(passage.sound)
+}
+
+// The bytes of the cues from this one on.
+spec fn cues_bytes(score: [Cue], from: Int) -> List<u8> {
+  decreases score.size - from
+
+  if not (0 <= from < score.size) { return [] }
+  cue = score[from]
+  gap = cue.start - if from == 0 { 0 } else { score[from - 1].start }
+  leb128.encoding(max(gap, 0)) + [cue.example, cue.gain] + cues_bytes(score, from + 1)
+}
+
+spec fn le16_bytes(n: Int) -> List<u8> { [u8.wrap(n), u8.wrap(n >> 8)] }
+
+spec fn le32_bytes(n: Int) -> List<u8> {
+  [u8.wrap(n), u8.wrap(n >> 8), u8.wrap(n >> 16), u8.wrap(n >> 24)]
+}
+
 pub fn encode(contents: Chip) -> List<u8> {
   claim result.size == size_of(contents)
+  claim is_image_of(result, contents)
 
   var out = copy magic.bytes
   out.push(version)
@@ -73,19 +123,32 @@ pub fn encode(contents: Chip) -> List<u8> {
   out.put_le16(u16(contents.examples.size))
   out.put_le32(u32(contents.passages.size))
   out.put_le32(u32(contents.score.size))
-  for example in contents.examples { put_sound(edit out, example) }
-  for passage in contents.passages {
-    out.put_le32(u32(passage.start))
-    put_sound(edit out, passage.sound)
-  }
-
+  put_examples(edit out, contents.examples)
+  put_passages(edit out, contents.passages)
   put_score(edit out, contents.score)
   out.put_le32(crc.crc32(0, out))
   out
 }
 
+fn put_examples(edit out: List<u8>, examples: [Sound]) {
+  claim out == old out + examples.flat_map(sound_bytes)
+  claim out.size == old out.size + examples.sum(sound => 5 + sound.codes.size)
+
+  for example in examples { put_sound(edit out, example) }
+}
+
+fn put_passages(edit out: List<u8>, passages: [Passage]) {
+  claim out == old out + passages.flat_map(passage_bytes)
+  claim out.size == old out.size + passages.sum(passage => 9 + passage.sound.codes.size)
+
+  for passage in passages {
+    out.put_le32(u32(passage.start))
+    put_sound(edit out, passage.sound)
+  }
+}
+
 fn put_sound(edit out: List<u8>, sound: Sound) {
-  claim out.size == old out.size + 5 + sound.codes.size
+  claim out == old out + sound_bytes(sound)
 
   out.put_le32(u32(sound.length))
   out.push(u8(sound.stride))
@@ -96,8 +159,11 @@ fn put_score(edit out: List<u8>, score: [Cue]) {
   proved require every i in 1..score.size { score[i - 1].start < score[i].start }
 
   claim out.size == old out.size + size_of_cues(score.map(cue => Int(cue.start)), score.size)
+  claim out == old out + cues_bytes(score, 0)
 
   for i, cue in score {
+    invariant out + cues_bytes(score, i) == old out + cues_bytes(score, 0)
+
     leb128.put(edit out, u64(cue.start - if i == 0 { 0 } else { score[i - 1].start }))
     out.extend([cue.example, cue.gain])
   }
@@ -114,6 +180,15 @@ pub table Problem | message: Str {
 pub fn has_magic(head: [u8]) -> Bool { head.starts_with(magic) }
 
 pub fn decode(bytes: [u8]) -> Chip fails Problem {
+  claim every contents: Chip {
+    if is_image_of(bytes, contents) { succeeds and result == contents }
+  }
+
+  // Nothing is accepted without its checksum.
+  claim if succeeds {
+    bytes.size >= 4 and bytes.le32(bytes.size - 4) == crc.crc32_of(0, bytes[..bytes.size - 4])
+  }
+
   if not has_magic(bytes) { fail :not_an_image }
   if bytes.size < frame_size { fail :bad_checksum }
   if bytes[magic.size] != version { fail :unknown_version }
@@ -123,24 +198,28 @@ pub fn decode(bytes: [u8]) -> Chip fails Problem {
 }
 
 fn read_chip(bytes: [u8]) -> Chip {
+  claim every contents: Chip {
+    if bytes == chip_bytes(contents) { succeeds and result == contents }
+  }
+
   var input = cursor.new(bytes)
-  rate = Rate.of(input.le32()) else fail Problem.malformed
-  length = Int(input.le32())
-  (example_count, passage_count, cue_count) = (input.le16(), input.le32(), input.le32())
-
-  var examples = List<Sound>(), passages = List<Passage>(), score = List<Cue>()
-  for _ in 0..example_count { examples.push(read_sound(edit input)) }
-  for _ in 0..passage_count {
-    passages.push(Passage { start: input.le32(), sound: read_sound(edit input) })
+  Header { rate, length, example_count, passage_count, cue_count } = read_header(edit input)
+  examples = read_examples(edit input, example_count)
+  prove every saved: Chip {
+    if bytes == chip_bytes(saved) {
+      examples == saved.examples
+        and input.rest == saved.passages.flat_map(passage_bytes) + cues_bytes(saved.score, 0)
+    }
   }
 
-  var start: Samples = 0
-  for _ in 0..cue_count {
-    gap = Samples.of(input.varint()) else fail Problem.malformed
-    start = Samples.of(start + gap) else fail Problem.malformed
-    score.push(Cue { start, example: input.u8(), gain: input.u8() })
+  passages = read_passages(edit input, passage_count)
+  prove every saved: Chip {
+    if bytes == chip_bytes(saved) {
+      passages == saved.passages and is_whole_score(input.rest, saved.score, cue_count)
+    }
   }
 
+  score = read_score(edit input, cue_count)
   if not input.is_at_end()
       or examples.size > chip.max_examples
       or not chip.passages_fit(passages, length)
@@ -151,9 +230,122 @@ fn read_chip(bytes: [u8]) -> Chip {
   Chip { rate, length, examples, passages, score }
 }
 
+type Header { rate: Rate, length: Samples, example_count: u16, passage_count: u32, cue_count: u32 }
+
+fn read_header(edit input: Cursor) -> Header {
+  claim every saved: Chip {
+    if (old input.rest).starts_with(header_bytes(saved)) {
+      succeeds
+        and result.rate == saved.rate
+        and result.length == saved.length
+        and result.example_count == saved.examples.size
+        and result.passage_count == saved.passages.size
+        and result.cue_count == saved.score.size
+        and old input.rest == header_bytes(saved) + input.rest
+    }
+  }
+
+  Header {
+    rate: Rate.of(input.le32()) else fail Problem.malformed,
+    length: input.le32(),
+    example_count: input.le16(),
+    passage_count: input.le32(),
+    cue_count: input.le32(),
+  }
+}
+
+fn read_examples(edit input: Cursor, count: u16) -> List<Sound> {
+  claim every saved: List<Sound> {
+    if saved.size == count and (old input.rest).starts_with(saved.flat_map(sound_bytes)) {
+      succeeds and result == saved and old input.rest == saved.flat_map(sound_bytes) + input.rest
+    }
+  }
+
+  var examples = List<Sound>()
+  for i in 0..Int(count) {
+    invariant every saved: List<Sound> {
+      if saved.size == count and (old input.rest).starts_with(saved.flat_map(sound_bytes)) {
+        examples == saved[..i] and old input.rest == saved[..i].flat_map(sound_bytes) + input.rest
+      }
+    }
+
+    examples.push(read_sound(edit input))
+  }
+
+  examples
+}
+
+fn read_passages(edit input: Cursor, count: u32) -> List<Passage> {
+  claim every saved: List<Passage> {
+    if saved.size == count and (old input.rest).starts_with(saved.flat_map(passage_bytes)) {
+      succeeds and result == saved and old input.rest == saved.flat_map(passage_bytes) + input.rest
+    }
+  }
+
+  var passages = List<Passage>()
+  for i in 0..Int(count) {
+    invariant every saved: List<Passage> {
+      if saved.size == count and (old input.rest).starts_with(saved.flat_map(passage_bytes)) {
+        passages == saved[..i] and old input.rest == saved[..i].flat_map(passage_bytes) + input.rest
+      }
+    }
+
+    passages.push(read_passage(edit input))
+  }
+
+  passages
+}
+
+fn read_passage(edit input: Cursor) -> Passage {
+  claim every saved: Passage {
+    if (old input.rest).starts_with(passage_bytes(saved)) {
+      succeeds and result == saved and old input.rest == passage_bytes(saved) + input.rest
+    }
+  }
+
+  Passage { start: input.le32(), sound: read_sound(edit input) }
+}
+
 fn read_sound(edit input: Cursor) -> Sound {
+  claim every saved: Sound {
+    if (old input.rest).starts_with(sound_bytes(saved)) {
+      succeeds and result == saved and old input.rest == sound_bytes(saved) + input.rest
+    }
+  }
+
   length = Int(input.le32())
   stride = Stride.of(input.u8()) else fail Problem.malformed
   if length == 0 { fail Problem.malformed }
   Sound { length, stride, codes: input.bytes(length.ceil_div(stride)) }
+}
+
+spec fn is_whole_score(bytes: [u8], score: [Cue], count: Int) -> Bool {
+  score.size == count
+    and bytes == cues_bytes(score, 0)
+    and every i in 1..score.size { score[i - 1].start < score[i].start }
+}
+
+fn read_score(edit input: Cursor, count: u32) -> List<Cue> {
+  claim every saved: List<Cue> {
+    if is_whole_score(old input.rest, saved, count) {
+      succeeds and result == saved and input.rest.is_empty()
+    }
+  }
+
+  var score = List<Cue>(), start: Samples = 0
+  for i in 0..Int(count) {
+    invariant every saved: List<Cue> {
+      if is_whole_score(old input.rest, saved, count) {
+        score == saved[..i]
+          and input.rest == cues_bytes(saved, i)
+          and start == if i == 0 { 0 } else { saved[i - 1].start }
+      }
+    }
+
+    gap = Samples.of(input.varint()) else fail Problem.malformed
+    start = Samples.of(start + gap) else fail Problem.malformed
+    score.push(Cue { start, example: input.u8(), gain: input.u8() })
+  }
+
+  score
 }
