@@ -24,10 +24,74 @@ pub Mark is Shown, FromText {
 
 pub type BadMark = past_the_end(Mark) | too_short(Mark)
 
+// The sample that's nearest to a time, or the even one of two.
+spec fn sample_at(time: Seconds, rate: Int) -> Int {
+  millionths = time.units * rate
+  (below, over) = (millionths / 1_000_000, millionths % 1_000_000)
+  if over < 500_000 or (over == 500_000 and below % 2 == 0) { below } else { below + 1 }
+}
+
+spec fn Mark.start(self, rate: Int) -> Int { sample_at(@from, rate) }
+spec fn Mark.end(self, rate: Int) -> Int { sample_at(@to, rate) }
+
+// Whether each mark is kept whole in one of the spans, and they hold no other sample.
+pub spec fn are_kept_in(marks: [Mark], spans: [Span], rate: Int) -> Bool {
+  has_each_mark = every mark in marks {
+    any span in spans {
+      span.start <= mark.start(rate) and mark.end(rate) <= span.end
+    }
+  }
+
+  has_each_mark and every span in spans {
+    every at in span.start..span.end {
+      any mark in marks { mark.start(rate) <= at < mark.end(rate) }
+    }
+  }
+}
+
 // Returns the marked samples in order. Marks that overlap become one passage.
 pub fn passages(marks: [Mark], rate: Rate, length: Samples) -> List<Span> fails BadMark {
+  claim succeeds == every mark in marks { mark.start(rate) < mark.end(rate) <= length }
+  claim if succeeds {
+    are_kept_in(marks, result, rate) and sampler.are_in_order(result)
+  }
+
+  join(marks.map(mark => mark.span(rate, length)).sorted_by(span => span.start))
+}
+
+// Joins the spans that overlap.
+fn join(spans: [Span]) -> List<Span> {
+  proved require every j in 0..spans.size {
+    every i in 0..j { spans[i].start <= spans[j].start }
+  }
+
+  claim every span in spans {
+    any whole in result { whole.start <= span.start and span.end <= whole.end }
+  }
+
+  claim every whole in result {
+    every at in whole.start..whole.end {
+      any span in spans { span.start <= at < span.end }
+    }
+  }
+
+  claim sampler.are_in_order(result)
+
   var merged = List<Span>()
-  for span in marks.map(mark => mark.span(rate, length)).sorted_by(span => span.start) {
+  for done, span in spans {
+    invariant if merged.last() is some(last) { done > 0 and last.start <= spans[done - 1].start }
+    invariant every i in 0..done {
+      any whole in merged { whole.start <= spans[i].start and spans[i].end <= whole.end }
+    }
+
+    invariant every whole in merged {
+      every at in whole.start..whole.end {
+        any part in spans { part.start <= at < part.end }
+      }
+    }
+
+    invariant sampler.are_in_order(merged)
+
     if edit merged.last() is some(last) and span.start < last.end {
       last.end = max(last.end, span.end)
     } else {
@@ -39,6 +103,9 @@ pub fn passages(marks: [Mark], rate: Rate, length: Samples) -> List<Span> fails 
 }
 
 fn Mark.span(self, rate: Rate, length: Samples) -> Span fails BadMark {
+  claim succeeds == (@start(rate) < @end(rate) <= length)
+  claim if succeeds { result.start == @start(rate) and result.end == @end(rate) }
+
   start = nearest_sample(@from, rate) else fail :past_the_end(self)
   end = nearest_sample(@to, rate) else fail :past_the_end(self)
   if end > length { fail :past_the_end(self) }
@@ -47,5 +114,7 @@ fn Mark.span(self, rate: Rate, length: Samples) -> Span fails BadMark {
 }
 
 fn nearest_sample(time: Seconds, rate: Rate) -> Samples? {
+  claim if time >= 0 { result == Samples.of(sample_at(time, rate)) }
+
   Samples.of(try time.units.mul_div(rate, 1_000_000, :half_even))
 }

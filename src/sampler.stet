@@ -11,6 +11,13 @@ pub data Span { start: Samples, end: Samples } where start < end
 
 pub fn Span.length(self) -> Samples { @end - @start }
 
+// Whether each span ends before any later one starts.
+pub spec fn are_in_order(spans: [Span]) -> Bool {
+  every j in 0..spans.size {
+    every i in 0..j { spans[i].end <= spans[j].start }
+  }
+}
+
 // How many kept samples the low-pass filter reaches on each side.
 const reach = 8
 
