@@ -27,8 +27,30 @@ pub fn measure(
   passages: [Span],
   cutter: Sampler,
 ) -> List<Beat> {
+  proved require sampler.are_in_order(passages)
+
   claim result.size == starts.size
   claim every i, beat in result { beat.span.start == starts[i] }
+
+  // A beat lasts until the next one, and for 400 ms at most. Only a passage ends it sooner.
+  claim every i, beat in result {
+    end = min(starts.get(i + 1) else recording.samples.size, starts[i] + recording.rate * 2 / 5)
+    beat.span.end == end
+      or (beat.span.end < end and any passage in passages { passage.start == beat.span.end })
+  }
+
+  // No part of a clear beat is marked.
+  claim every beat in result {
+    beat.is_covered or every passage in passages {
+      passage.end <= beat.span.start or beat.span.end <= passage.start
+    }
+  }
+
+  // Its spectrum is that of the samples that the bank would keep, at the bank's rate.
+  claim every beat in result {
+    kept = cutter.thin(recording.samples, beat.span)
+    beat.spectrum == Analyzer(F64(recording.rate) / F64(cutter.stride)).spectrum(kept)
+  }
 
   analyzer = Analyzer(F64(recording.rate) / F64(cutter.stride))
   longest = audio.samples_in(max_beat_ms, recording.rate)
@@ -55,7 +77,9 @@ pub fn measure(
 // A covered beat's level is mostly the whistle's, which would be too loud when a lower speed
 // uncovers it. So it's held to that of the last clear beat before it, or else the first one after.
 fn limit_covered_levels(edit beats: [Beat]) {
-  claim every i, beat in beats { beat.span == (old beats)[i].span }
+  claim every i, beat in beats {
+    identical(beat, Beat { ..(old beats)[i], level: beat.level })
+  }
 
   var limit = beats.first_where(beat => not beat.is_covered)?.level else return
   for edit beat in beats {
@@ -69,20 +93,25 @@ fn level_of(sound: [F32]) -> F32 {
   max(power.sqrt(), 1.0)
 }
 
-// Returns a cue for each beat, which plays the closest of the examples at the beat's loudness.
-pub fn score(beats: [Beat], examples: [Beat]) -> List<Cue> {
-  require examples.size <= chip.max_examples, examples.size > 0 or beats.size == 0
-
-  claim result.size == beats.size
-  claim every i, cue in result { cue.start == beats[i].span.start }
-  claim every i, cue in result {
-    groups.is_closest(beats[i].spectrum, examples.map(example => example.spectrum), cue.example)
+// Whether each beat's cue names the closest example, if the examples are the beats at `sources`.
+pub spec fn names_closest(cues: [Cue], beats: [Beat], sources: [Size]) -> Bool {
+  cues.size == beats.size and sources.all(at => at < beats.size) and every i, cue in cues {
+    groups.is_closest(beats[i].spectrum, sources.map(at => beats[at].spectrum), cue.example)
   }
+}
 
-  spectra = examples.map(example => example.spectrum)
+// Returns a cue for each beat, which plays the closest example at the beat's loudness. The examples
+// are the beats at `sources`.
+pub fn score(beats: [Beat], sources: [Size]) -> List<Cue> {
+  require sources.size <= chip.max_examples, sources.size > 0 or beats.size == 0
+
+  claim names_closest(result, beats, sources)
+  claim every i, cue in result { cue.start == beats[i].span.start }
+
+  spectra = sources.map(at => beats[at].spectrum)
   beats.map(beat => {
     number = groups.closest(beat.spectrum, spectra)
-    gain = gain_for(beat.level / examples[number].level)
+    gain = gain_for(beat.level / beats[sources[number]].level)
     Cue { start: beat.span.start, example: u8(number), gain }
   })
 }

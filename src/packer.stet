@@ -1,7 +1,7 @@
 // Turns a recording and its beats into a bank and a score that fit the chip.
 import ./audio { Recording, Samples }
-import ./beats { Beat }
-import ./chip { Chip, Passage }
+import ./beats { Beat, names_closest }
+import ./chip { Chip, Passage, Sound }
 import ./groups
 import ./image
 import ./sampler { BankRate, Sampler, Span }
@@ -16,16 +16,22 @@ pub fn TooLarge.needed(self) -> Int { image.frame_size + @score + @passages + @s
 // The starts and the marked passages have to be in order, and inside the recording.
 pub fn pack(recording: Recording, starts: [Samples], marked: [Span], settings: Settings) -> Chip
     fails TooLarge {
+  proved require sampler.are_in_order(marked)
+
   // The whole image fits.
   claim if succeeds { image.size_of(result) <= settings.memory }
 
   // The score has every beat, on its own sample, and nothing else.
+  claim if succeeds {
+    result.rate == recording.rate and result.length == recording.samples.size
+  }
+
   claim if succeeds { result.score.size == starts.size }
   claim if succeeds {
     every i, cue in result.score { cue.start == starts[i] }
   }
 
-  // Each marked passage is stored whole, in its own place.
+  // Each marked passage is stored whole, in its own place, with its own sound.
   claim if succeeds { result.passages.size == marked.size }
   claim if succeeds {
     every i, passage in result.passages {
@@ -33,30 +39,71 @@ pub fn pack(recording: Recording, starts: [Samples], marked: [Span], settings: S
     }
   }
 
+  claim if succeeds {
+    cutter = Sampler(recording.rate, settings.bank_rate)
+    every i, passage in result.passages { sound_at(recording, marked[i], cutter) == passage.sound }
+  }
+
+  // Each example is the sound of a real beat, and each cue names the example whose beat is closest.
+  claim if succeeds {
+    cutter = Sampler(recording.rate, settings.bank_rate)
+    measured = beats.measure(recording, starts, marked, cutter)
+    any sources: List<Size> {
+      are_cut_from(result.examples, recording, measured, sources, cutter)
+        and names_closest(result.score, measured, sources)
+    }
+  }
+
   cutter = Sampler(recording.rate, settings.bank_rate)
   measured = beats.measure(recording, starts, marked, cutter)
-  candidates = fit_to_store(measured)
-  sizes = candidates.map(beat => image.example_size(beat.span.length(), cutter.stride))
   passages = cut_passages(recording, marked, cutter)
+  candidates = fit_to_store(measured)
 
   // No beat or passage is ever dropped to save memory, so the examples get what they leave.
   least = TooLarge {
     score: image.score_size(starts),
     passages: passages.sum(passage => image.passage_size(passage.sound)),
-    smallest_example: sizes.min() else 0,
+    smallest_example: sizes_of(measured, candidates, cutter).min() else 0,
   }
 
   if least.needed() > settings.memory { fail least }
   budget = settings.memory - image.frame_size - least.score - least.passages
-  chosen = groups.choose(candidates.map(beat => beat.spectrum), sizes, budget, chip.max_examples)
-  examples = chosen.map(at => candidates[at])
-  sounds = examples.map(beat => cutter.sound(recording.samples, beat.span))
-  score = beats.score(measured, examples)
+  sources = choose_sources(measured, candidates, cutter, budget)
+  examples = cut_examples(recording, measured, sources, cutter)
+  score = beats.score(measured, sources)
 
-  // The examples and the score take just the bytes that were planned for them.
-  prove sounds.map(sound => 5 + sound.codes.size) == chosen.map(at => Int(sizes.get(at) else 0))
+  // The score takes just the bytes that were planned for it.
   prove score.map(cue => Int(cue.start)) == starts
-  Chip { rate: recording.rate, length: recording.samples.size, examples: sounds, passages, score }
+  prove are_cut_from(examples, recording, measured, sources, cutter)
+    and names_closest(score, measured, sources)
+  Chip { rate: recording.rate, length: recording.samples.size, examples, passages, score }
+}
+
+// The sound of one place in the recording. It's optional so that a claim can ask about any place.
+fn sound_at(recording: Recording, span: Span, cutter: Sampler) -> Sound? {
+  cutter.sound(recording.samples, span)
+}
+
+// Whether the examples are the sounds of the beats at these positions, in the same order. None of
+// them may be covered, unless all beats are.
+spec fn are_cut_from(
+  examples: [Sound],
+  recording: Recording,
+  measured: [Beat],
+  sources: [Size],
+  cutter: Sampler,
+) -> Bool {
+  examples.size == sources.size
+    and may_be_stored(measured, sources)
+    and every number, at in sources {
+      sound_at(recording, measured[at].span, cutter) == examples[number]
+    }
+}
+
+spec fn may_be_stored(measured: [Beat], positions: [Size]) -> Bool {
+  every at in positions {
+    at < measured.size and (not measured[at].is_covered or measured.all(beat => beat.is_covered))
+  }
 }
 
 fn cut_passages(recording: Recording, marked: [Span], cutter: Sampler) -> List<Passage> {
@@ -65,12 +112,69 @@ fn cut_passages(recording: Recording, marked: [Span], cutter: Sampler) -> List<P
     passage.start == marked[i].start and passage.end() == marked[i].end
   }
 
+  claim every i, passage in result { sound_at(recording, marked[i], cutter) == passage.sound }
+
   marked.map(span => Passage { start: span.start, sound: cutter.sound(recording.samples, span) })
 }
 
-// Returns the beats that may become examples. A covered one has some of a whistle in it, so it's
-// only used if there's no other kind.
-fn fit_to_store(measured: [Beat]) -> List<Beat> {
-  clear = measured.filter(beat => not beat.is_covered)
-  if clear.is_empty() { measured } else { clear }
+fn cut_examples(
+  recording: Recording,
+  measured: [Beat],
+  sources: [Size],
+  cutter: Sampler,
+) -> List<Sound> {
+  proved require may_be_stored(measured, sources)
+
+  claim are_cut_from(result, recording, measured, sources, cutter)
+  claim result.sum(sound => 5 + sound.codes.size)
+    == sources.sum(at => size_at(measured, at, cutter))
+
+  sounds = sources.map(at => cutter.sound(recording.samples, measured[at].span))
+  prove sounds.map(sound => 5 + sound.codes.size)
+    == sources.map(at => size_at(measured, at, cutter))
+  sounds
+}
+
+// Returns the positions of the beats that may become examples. A covered one has some of a whistle
+// in it, so it's only used if there's no other kind.
+fn fit_to_store(measured: [Beat]) -> List<Size> {
+  claim may_be_stored(measured, result)
+
+  all = List.filled_by(measured.size, at => Size(at))
+  if measured.all(beat => beat.is_covered) { return all }
+  all.filter(at => not measured[at].is_covered)
+}
+
+// Returns the positions of the candidates that become examples.
+fn choose_sources(
+  measured: [Beat],
+  candidates: [Size],
+  cutter: Sampler,
+  budget: Size,
+) -> List<Size> {
+  proved require may_be_stored(measured, candidates)
+
+  claim may_be_stored(measured, result)
+  claim result.sum(at => size_at(measured, at, cutter)) <= budget
+
+  sizes = sizes_of(measured, candidates, cutter)
+  spectra = candidates.map(at => measured[at].spectrum)
+  chosen = groups.choose(spectra, sizes, budget, chip.max_examples)
+  sources = chosen.map(at => candidates[at])
+  prove sources.map(at => size_at(measured, at, cutter))
+    == chosen.map(at => Int(sizes.get(at) else 0))
+  sources
+}
+
+// Returns the bytes that each of these beats would take as an example.
+fn sizes_of(measured: [Beat], positions: [Size], cutter: Sampler) -> List<Size> {
+  claim result.size == positions.size
+  claim every i, size in result { size == size_at(measured, positions[i], cutter) }
+
+  positions.map(at => image.example_size(measured[at].span.length(), cutter.stride))
+}
+
+spec fn size_at(measured: [Beat], at: Int, cutter: Sampler) -> Int {
+  beat = measured.get(at) else return 0
+  5 + (beat.span.end - beat.span.start).ceil_div(cutter.stride)
 }

@@ -28,6 +28,9 @@ pub type Sampler { pub readonly stride: Stride, taps: List<F32> }
 
 // Keeps as few samples as it can, without going below `bank_rate`.
 pub fn Sampler.new(rate: Rate, bank_rate: BankRate) -> Sampler {
+  claim result.stride == 1 or result.stride * bank_rate <= rate
+  claim (result.stride + 1) * bank_rate > rate
+
   stride = max(rate / bank_rate, 1)
   if stride == 1 { return Sampler { stride, taps: [1.0] } }
 
