@@ -11,13 +11,46 @@ import ./mixer
 import ./onsets
 import ./packer
 import ./report
-import ./sampler
+import ./sampler { Span }
 import ./wav
 
 // An image is only saved if it fits the memory that the command line gave.
 claim before io.save(_, bytes, _) {
   any cli.read<Command>(_, _, _, _, _) returned command {
     command is :pack(_, options) and bytes.size <= options.memory.bytes
+  }
+}
+
+// What's saved reads back as just what `packer.pack` made, so its claims hold of the file. It was
+// given the named recording, the beats found there, the user's marks and the user's options.
+claim before io.save(path, bytes, _) {
+  any cli.read<Command>(_, _, _, _, _) returned command {
+    command is :pack(file, options)
+      and path == options.out.path()
+      and any packer.pack(recording, starts, marked, limits) returned contents {
+        image.decode(bytes) == contents
+          and starts == onsets.find(recording, options.rise)
+          and marks.are_kept_in(options.marked, marked, recording.rate)
+          and limits.bank_rate == options.bank_rate
+          and limits.memory == options.memory.bytes
+          and any io.read(from, _) returned input {
+            from == file.path() and wav.decode(input) == recording
+          }
+      }
+  }
+}
+
+// So the file has each detected beat on its own sample, and each marked sample in a passage.
+claim before io.save(_, bytes, _) {
+  saved = image.decode(bytes)
+  any cli.read<Command>(_, _, _, _, _) returned command {
+    command is :pack(_, options)
+      and marks.are_kept_in(
+        options.marked,
+        saved.passages.map(passage => Span { start: passage.start, end: passage.end() }),
+        saved.rate,
+      )
+      and any onsets.find(_, _) returned starts { saved.score.map(cue => cue.start) == starts }
   }
 }
 
