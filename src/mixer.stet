@@ -39,8 +39,17 @@ pub data Voice {
   gain: u8,
 }
 
-// When each sound is played, at one speed. Both lists are in order of their starts.
-pub data Schedule { length: Time, beats: List<Voice>, passages: List<Voice> }
+// When each sound is played, at one speed.
+pub type Schedule {
+  pub readonly length: Time,
+  pub readonly beats: List<Voice>,
+  pub readonly passages: List<Voice>,
+}
+  claim are_in_order(@beats) and are_in_order(@passages)
+
+spec fn are_in_order(voices: [Voice]) -> Bool {
+  every i in 1..voices.size { voices[i - 1].start <= voices[i].start }
+}
 
 fn time_at(speed: Speed, position: Samples) -> Time { position * original_speed / speed }
 
@@ -104,39 +113,166 @@ pub fn schedule(contents: Chip, speed: Speed) -> Schedule {
   Schedule { length, beats, passages }
 }
 
+// The output's sample at a time. It's the sum of the passages if any sounds, or else of the beats.
+pub spec fn output_at(contents: Chip, plan: Schedule, at: Int) -> Int {
+  total = if plan.passages.any(voice => voice.sounds_at(at)) {
+    sum_at(plan.passages, contents.passages.map(passage => passage.sound), at)
+  } else {
+    sum_at(plan.beats, contents.examples, at)
+  }
+
+  total.clamp(-32_768, 32_767)
+}
+
+spec fn Voice.sounds_at(self, at: Int) -> Bool { @start <= at < @end }
+
+spec fn sum_at(voices: [Voice], sounds: [Sound], at: Int) -> Int {
+  voices.sum(voice => voice.share_at(sounds, at))
+}
+
+// What the voice adds to the output at a time: the sample of its sound that's as old as it is.
+spec fn Voice.share_at(self, sounds: [Sound], at: Int) -> Int {
+  sound = sounds.get(@sound) else return 0
+  if not @sounds_at(at) { return 0 }
+  loud = with_gain(sample_of(sound, at - @start), @gain)
+  if at < @end - @fade { loud } else { loud * (@end - at) / @fade }
+}
+
+spec fn with_gain(sample: Int, gain: u8) -> Int { (sample * factor_of(gain)) >> factor_bits }
+
+// A sound's sample at the recording's rate, which is on the line between two that are stored.
+spec fn sample_of(sound: Sound, age: Int) -> Int {
+  code = sound.codes.get(age / sound.stride) else return 0
+  here = Int(mulaw.expand(code))
+  next = Int(mulaw.expand(sound.codes.get(age / sound.stride + 1) else code))
+  here + (next - here) * (age % sound.stride) / sound.stride
+}
+
+spec fn is_wave_of(wave: [i16], sound: Sound) -> Bool {
+  wave.size == sound.length and every age, sample in wave { sample == sample_of(sound, age) }
+}
+
+spec fn are_waves_of(waves: [List<i16>], sounds: [Sound]) -> Bool {
+  waves.size == sounds.size and every i, wave in waves { is_wave_of(wave, sounds[i]) }
+}
+
 // Passes the whole output to `emit`, a block at a time.
 pub fn play<E>(contents: Chip, plan: Schedule, emit: fn([i16]) fails E) {
+  // Each block carries on from the last, and has just the samples that `output_at` gives.
+  claim before emit_block(block, _) {
+    from = emit_block.calls.size * block_size
+    block.size == min(block_size, plan.length - from)
+      and every i, sample in block { sample == output_at(contents, plan, from + i) }
+  }
+
+  claim if succeeds { emit_block.calls.size == plan.length.ceil_div(block_size) }
+
+  spec passage_sounds = contents.passages.map(passage => passage.sound)
   examples = contents.examples.map(expand)
   passages = contents.passages.map(passage => expand(passage.sound))
+  prove are_waves_of(examples, contents.examples)
+  prove are_waves_of(passages, passage_sounds)
   var sums = List.filled(block_size, 0), output = List.filled(block_size, i16(0))
   var first_beat: Size = 0, first_passage: Size = 0
-  for from in 0..plan.length by block_size {
+  for number in 0..plan.length.ceil_div(block_size) {
+    invariant emit_block.calls.size == number
+    invariant sums.size == block_size and output.size == block_size
+    invariant have_ended(plan.beats, first_beat, number * block_size)
+    invariant have_ended(plan.passages, first_passage, number * block_size)
+
+    from = number * block_size
     to = min(from + block_size, plan.length)
     sums.fill(0)
-    for voice in voices_within(plan.beats, edit first_beat, from, to) {
-      add_voice(edit sums, from, voice, examples[voice.sound])
-    }
+    beats = voices_within(plan.beats, edit first_beat, from, to)
+    add_voices(edit sums, from, beats, examples, proof_only(contents.examples))
 
     // At a high speed passages can overlap, so all of them clear their places before any is added.
     sounding = voices_within(plan.passages, edit first_passage, from, to)
-    for voice in sounding {
-      (first, last) = voice.span(from, to)
-      sums[first - from..last - from].fill(0)
-    }
-
-    for voice in sounding { add_voice(edit sums, from, voice, passages[voice.sound]) }
+    clear_under(edit sums, from, sounding)
+    add_voices(edit sums, from, sounding, passages, proof_only(passage_sounds))
 
     saturate(sums, edit output)
-    emit(output[..to - from])
+    prove every i in 0..to - from { output[i] == output_at(contents, plan, from + i) } by {
+      only_these_sound(plan.beats, first_beat, beats, contents.examples, from + i)
+      only_these_sound(plan.passages, first_passage, sounding, passage_sounds, from + i)
+    }
+
+    emit_block(output[..to - from], emit)
   }
+}
+
+// A claim can't name a closure's calls, so `play` makes them through this.
+fn emit_block<E>(block: [i16], emit: fn([i16]) fails E) { emit(block) }
+
+spec fn have_ended(voices: [Voice], count: Int, at: Int) -> Bool {
+  0 <= count <= voices.size and every i in 0..count { voices[i].end <= at }
 }
 
 // Returns every voice that sounds in from..to, and perhaps some that have ended. Moves `first` past
 // voices that no later block will need.
 fn voices_within(voices: [Voice], edit first: Size, from: Time, to: Time) -> [Voice] {
+  proved require are_in_order(voices) and have_ended(voices, first, from)
+
+  claim have_ended(voices, first, from)
+  claim first + result.size <= voices.size and result == voices[first..first + result.size]
+  claim every i in first + result.size..voices.size { voices[i].start >= to }
+
   while first < voices.size and voices[first].end <= from { first += 1 }
   rest = voices[first..]
   rest[..rest.partition_point(voice => voice.start < to)]
+}
+
+proof fn only_these_sound(
+  voices: [Voice],
+  first: Int,
+  some_voices: [Voice],
+  sounds: [Sound],
+  at: Int,
+) {
+  require have_ended(voices, first, at)
+  require first + some_voices.size <= voices.size
+    and some_voices == voices[first..first + some_voices.size]
+  require every i in first + some_voices.size..voices.size { voices[i].start > at }
+
+  claim sum_at(voices, sounds, at) == sum_at(some_voices, sounds, at)
+  claim voices.any(voice => voice.sounds_at(at)) == some_voices.any(voice => voice.sounds_at(at))
+  claim voices.any(voice => voice.sounds_at(at)) or sum_at(voices, sounds, at) == 0
+}
+
+// Silences a block that begins at `from`, wherever one of the voices sounds.
+fn clear_under(edit sums: [Int], from: Time, voices: [Voice]) {
+  claim every i, sum in sums {
+    sum == if voices.any(voice => voice.sounds_at(from + i)) { 0 } else { (old sums)[i] }
+  }
+
+  for done, voice in voices {
+    invariant every i, sum in sums {
+      sum == if voices[..done].any(other => other.sounds_at(from + i)) { 0 } else { (old sums)[i] }
+    }
+
+    (first, last) = voice.span(from, from + sums.size)
+    sums[first - from..last - from].fill(0)
+  }
+}
+
+fn add_voices(
+  edit sums: [Int],
+  from: Time,
+  voices: [Voice],
+  waves: [List<i16>],
+  sounds: ProofOnly<List<Sound>>,
+) {
+  proved require are_waves_of(waves, sounds)
+
+  claim every i, sum in sums { sum == (old sums)[i] + sum_at(voices, sounds, from + i) }
+
+  for done, voice in voices {
+    invariant every i, sum in sums {
+      sum == (old sums)[i] + sum_at(voices[..done], sounds, from + i)
+    }
+
+    add_voice(edit sums, from, voice, waves[voice.sound], sounds)
+  }
 }
 
 // Returns the part of from..to that the voice sounds in, which may be empty.
@@ -145,13 +281,27 @@ fn Voice.span(self, from: Int, to: Int) -> (Int, Int) {
 }
 
 // Adds the voice to a block that begins at `from`.
-fn add_voice(edit sums: [Int], from: Time, voice: Voice, wave: [i16]) {
+fn add_voice(
+  edit sums: [Int],
+  from: Time,
+  voice: Voice,
+  wave: [i16],
+  sounds: ProofOnly<List<Sound>>,
+) {
+  proved require voice.sound < sounds.size and is_wave_of(wave, sounds[voice.sound])
+
+  claim every i, sum in sums { sum == (old sums)[i] + voice.share_at(sounds, from + i) }
+
   (first, last) = voice.span(from, from + sums.size)
   if first == last { return }
   factor = factor_of(voice.gain)
   fade_start = (voice.end - voice.fade).clamp(first, last)
   add_scaled(edit sums[first - from..fade_start - from], wave[first - voice.start..], factor)
   for at in fade_start..last {
+    invariant every i, sum in sums {
+      sum == (old sums)[i] + if from + i < at { voice.share_at(sounds, from + i) } else { 0 }
+    }
+
     sums[at - from] += scale(wave[at - voice.start], factor) * (voice.end - at) / voice.fade
   }
 }
@@ -161,11 +311,15 @@ fn scale(sample: i16, factor: Int) -> Int { (Int(sample) * factor) >> factor_bit
 simd fn add_scaled(edit sums: [Int], wave: [i16], factor: Int) {
   require sums.size <= wave.size, 0 <= factor < 1 << 30
 
+  claim every i, sum in sums { sum == (old sums)[i] + ((wave[i] * factor) >> factor_bits) }
+
   for i, edit sum in sums { sum += scale(wave[i], factor) }
 }
 
 simd fn saturate(sums: [Int], edit output: [i16]) {
   require output.size == sums.size
+
+  claim every i, sample in output { sample == sums[i].clamp(-32_768, 32_767) }
 
   for i, sum in sums { output[i] = i16(sum.clamp(-32_768, 32_767)) }
 }
@@ -173,11 +327,22 @@ simd fn saturate(sums: [Int], edit output: [i16]) {
 // Returns a sound at the recording's rate, with a straight line from each stored sample to the
 // next. The last one is held.
 pub fn expand(sound: Sound) -> List<i16> {
+  claim is_wave_of(result, sound)
+
   var wave = List<i16>()
   for i, code in sound.codes {
+    invariant wave.size == i * sound.stride
+    invariant every age, sample in wave { sample == sample_of(sound, age) }
+
     here = Int(mulaw.expand(code))
     next = Int(mulaw.expand(sound.codes.get(i + 1) else code))
-    for step in 0..sound.stride { wave.push(i16(here + (next - here) * step / sound.stride)) }
+    for step in 0..sound.stride {
+      invariant wave.size == i * sound.stride + step
+      invariant every age, sample in wave { sample == sample_of(sound, age) }
+
+      prove wave.size / sound.stride == i and wave.size % sound.stride == step
+      wave.push(i16(here + (next - here) * step / sound.stride))
+    }
   }
 
   wave.truncate(sound.length)
