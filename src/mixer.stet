@@ -65,6 +65,15 @@ pub fn schedule(contents: Chip, speed: Speed) -> Schedule {
       and voice.start < result.length
   }
 
+  // A beat only ends with its example, or 20 ms after the next one starts. It fades for no more
+  // than 20 ms or half of its example.
+  claim every i, voice in result.beats {
+    lasts = contents.examples[contents.score[i].example].length
+    next = result.beats.get(i + 1)?.start else (contents.length * 100).ceil_div(speed)
+    voice.end == min(voice.start + lasts, next + contents.rate / 50)
+      and voice.fade <= max(contents.rate / 50, lasts / 2)
+  }
+
   claim if speed == 100 {
     result.length == contents.length
       and every i, cue in contents.score { result.beats[i].start == cue.start }
@@ -142,6 +151,8 @@ spec fn with_gain(sample: Int, gain: u8) -> Int { (sample * factor_of(gain)) >> 
 
 // A sound's sample at the recording's rate, which is on the line between two that are stored.
 spec fn sample_of(sound: Sound, age: Int) -> Int {
+  claim if age >= 0 { -32_768 <= result <= 32_767 }
+
   code = sound.codes.get(age / sound.stride) else return 0
   here = Int(mulaw.expand(code))
   next = Int(mulaw.expand(sound.codes.get(age / sound.stride + 1) else code))
@@ -154,6 +165,77 @@ spec fn is_wave_of(wave: [i16], sound: Sound) -> Bool {
 
 spec fn are_waves_of(waves: [List<i16>], sounds: [Sound]) -> Bool {
   waves.size == sounds.size and every i, wave in waves { is_wave_of(wave, sounds[i]) }
+}
+
+// At any speed, a passage comes out as its stored sound, sample for sample, with no beat in it.
+// Only another passage can disturb it, and only above the original speed.
+pub proof fn passage_keeps_its_sound(contents: Chip, speed: Speed, number: Size, age: Size) {
+  require number < contents.passages.size and age < contents.passages[number].sound.length
+
+  claim if schedule(contents, speed) returns plan {
+    passage = contents.passages[number]
+    at = passage.start * 100 / speed + age
+    if speed <= 100 or is_alone(plan.passages, number, at) {
+      at < plan.length and output_at(contents, plan, at) == sample_of(passage.sound, age)
+    }
+  } by {
+    if schedule(contents, speed) returns plan {
+      at = contents.passages[number].start * 100 / speed + age
+      if speed <= 100 { passages_stay_apart(contents, speed) }
+      prove if speed <= 100 { is_alone(plan.passages, number, at) }
+      sum_when_alone(plan.passages, contents.passages.map(passage => passage.sound), number, at)
+    }
+  }
+}
+
+// A beat that sounds by itself comes out as its example at its gain, from its scaled start until it
+// fades. Those samples don't depend on the speed, so neither does the pitch.
+pub proof fn beat_keeps_its_pitch(contents: Chip, speed: Speed, number: Size, age: Size) {
+  require number < contents.score.size
+
+  claim if schedule(contents, speed) returns plan {
+    cue = contents.score[number]
+    at = cue.start * 100 / speed + age
+    is_fading = at >= plan.beats[number].end - plan.beats[number].fade
+    is_covered = plan.passages.any(voice => voice.sounds_at(at))
+    if is_alone(plan.beats, number, at) and not is_fading and not is_covered {
+      output_at(contents, plan, at)
+        == with_gain(sample_of(contents.examples[cue.example], age), cue.gain)
+          .clamp(-32_768, 32_767)
+    }
+  } by {
+    if schedule(contents, speed) returns plan {
+      sum_when_alone(
+        plan.beats,
+        contents.examples,
+        number,
+        contents.score[number].start * 100 / speed + age,
+      )
+    }
+  }
+}
+
+spec fn is_alone(voices: [Voice], number: Int, at: Int) -> Bool {
+  every i, voice in voices { i == number or not voice.sounds_at(at) }
+}
+
+proof fn sum_when_alone(voices: [Voice], sounds: [Sound], number: Size, at: Int) {
+  require number < voices.size
+
+  claim if is_alone(voices, number, at) {
+    sum_at(voices, sounds, at) == voices[number].share_at(sounds, at)
+  }
+}
+
+proof fn passages_stay_apart(contents: Chip, speed: Speed) {
+  require speed <= 100
+
+  claim every j, later in contents.passages {
+    every i in 0..j {
+      contents.passages[i].start * 100 / speed + contents.passages[i].sound.length
+        <= later.start * 100 / speed
+    }
+  }
 }
 
 // Passes the whole output to `emit`, a block at a time.
