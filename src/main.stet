@@ -54,6 +54,20 @@ claim before io.save(_, bytes, _) {
   }
 }
 
+// What's played is the named image at the user's speed, under a header with its own rate.
+claim before mixer.play(contents, plan, _) {
+  any cli.read<Command>(_, _, _, _, _) returned command {
+    command is :play(file, options)
+      and plan == mixer.schedule(contents, options.speed)
+      and last wav.header(rate, length) returned _
+      and rate == contents.rate
+      and length == plan.length
+      and any io.read(from, _) returned input {
+        from == file.path() and image.decode(input) == contents
+      }
+  }
+}
+
 // No command changes a file except by saving it, once `refuse_to_replace` has let it go.
 claim never uses files except [files.read, io.save, io.save_or_print]
 

@@ -163,6 +163,9 @@ pub fn is_own_file(head: [u8], size: Size) -> Bool {
 }
 
 pub fn sample_bytes(samples: [i16]) -> List<u8> {
+  claim result.size == 2 * samples.size
+  claim every i, sample in samples { result.le16(2 * i) == u16.wrap(sample) }
+
   var out = List.filled(2 * samples.size, u8(0))
   for i, sample in samples { out.store_le16(2 * i, u16.wrap(sample)) }
   out
