@@ -20,6 +20,11 @@ const gap_hops = look_back_hops + window_hops
 
 // Returns the starts in rising order. A beat has to grow louder by `min_rise` decibels.
 pub fn find(recording: Recording, min_rise: F64) -> List<Samples> {
+  // A score can't hold two beats on one sample, or one past the end, so `pack` would panic at
+  // those.
+  claim every i in 1..result.size { result[i - 1] < result[i] }
+  claim every start in result { start < recording.samples.size }
+
   bank = Filters(recording.rate)
   hop = audio.samples_in(hop_ms, recording.rate)
   envelope = Envelope.measure(recording.samples, bank, hop)
@@ -37,8 +42,16 @@ pub fn find(recording: Recording, min_rise: F64) -> List<Samples> {
 
 // Returns each hop whose rise is enough, and is the largest nearby. The earliest wins a tie.
 fn find_peaks(rises: [F32], min_rise: F32) -> List<Size> {
+  claim every i in 1..result.size { result[i - 1] + gap_hops < result[i] }
+  claim every peak in result { peak < rises.size }
+
   var peaks = List<Size>()
   for at, rise in rises {
+    invariant if peaks.last() is some(peak) {
+      peak < at
+        and every i in peak..min(peak + gap_hops + 1, rises.size) { rises[i] <= rises[peak] }
+    }
+
     if rise < min_rise { continue }
     earlier = rises[max(at - gap_hops, 0)..at]
     later = rises[at..].first_items(gap_hops + 1)
@@ -52,6 +65,10 @@ fn find_peaks(rises: [F32], min_rise: F32) -> List<Size> {
 // power before it and of another after. That's where the running total of the evidence for the
 // louder power is lowest.
 fn exact_start(samples: [i16], bank: Filters, from: Size, to: Size, step: Step) -> Size {
+  proved require from < to and from != 1
+
+  claim from <= result < to
+
   var slope = [F32(0); bands], toll = F32(0)
   for band in 0..bands {
     if step.after[band] <= step.before[band] { continue }
@@ -94,6 +111,8 @@ type Envelope {
 }
 
 fn Envelope.measure(samples: [i16], bank: Filters, hop: Size) -> Envelope {
+  claim result.powers.size == samples.size / hop
+
   var powers = List.filled(samples.size / hop, [F32(0); bands])
   powers.parallel_chunks(hops_per_task, (first, edit part) => {
     var running = RunningFilters.at(samples, bank, first * hop)
