@@ -157,8 +157,9 @@ fn read_image(file: cli.File) -> (Chip, Size) {
   (contents, bytes.size)
 }
 
+// The input has been read by now, so a failure here is put down to the output.
 fn refuse_to_overwrite(input: cli.File, output: cli.File) {
-  is_same = io.is_same_file(input.path(), output.path()) catch e { fail bad_input(e.unquoted()) }
+  is_same = io.is_same_file(input.path(), output.path()) catch e { fail lost_output(e.unquoted()) }
   if is_same {
     fail bad_input("{output.text()}: the output would overwrite the input")
   }
@@ -167,6 +168,10 @@ fn refuse_to_overwrite(input: cli.File, output: cli.File) {
 // A recording may have any name and any format, so the only files that are replaced are the two
 // kinds that chuff writes.
 fn refuse_to_replace(output: cli.File) {
+  claim if succeeds {
+    last is_replaceable(path) returned is_free and is_free and path == output.path()
+  }
+
   is_free = is_replaceable(output.path()) catch e { fail lost_output(e.unquoted()) }
   if not is_free {
     fail bad_input("{output.text()}: chuff didn't write this file, so it won't replace it")
@@ -194,8 +199,8 @@ fn list_beats(file: cli.File, options: BeatsOptions) {
 }
 
 fn pack(file: cli.File, options: PackOptions) {
-  refuse_to_overwrite(file, options.out)
   recording = read_recording(file)
+  refuse_to_overwrite(file, options.out)
   (rate, length) = (recording.rate, recording.samples.size)
   marked = marks.passages(options.marked, rate, length) catch problem {
     fail bad_input(report.bad_mark(problem, length, rate))
@@ -223,8 +228,8 @@ fn show(file: cli.File, options: ShowOptions) {
 }
 
 fn play(file: cli.File, options: PlayOptions) {
-  if options.out.file() is some(out) { refuse_to_overwrite(file, out) }
   (contents, _) = read_image(file)
+  if options.out.file() is some(out) { refuse_to_overwrite(file, out) }
   plan = mixer.schedule(contents, options.speed)
   length = wav.Length.of(plan.length)
     else fail cannot_do("at that speed the sound is too long for a WAV file")

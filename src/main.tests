@@ -1,6 +1,6 @@
 // These tests run the real main on a simulated machine.
 import server/scenarios {
-  CommandResult, check_all_or_nothing, read_file_bytes, run_command, write_file,
+  CommandResult, check_all_or_nothing, main_host, read_file_bytes, run_command, write_file,
 }
 import ./chip { Cue, Passage, Sound }
 import ./locomotive { Track }
@@ -205,6 +205,41 @@ test "no command replaces a recording, whatever its name or format" with scenari
           write_file(name, recording)
           expect run_command("{command} -o {name}") == not_replaced(name)
           expect read_file_bytes(name) == recording
+        }
+      }
+    }
+  )
+}
+
+test "a file that can't be read isn't replaced" with scenarios {
+  with_tool(() => {
+    write_file("other.wav", wav_file(engine()))
+    main_host().edit_disk(disk => { disk.denied = ["other.wav"] })
+    for command in ["pack in.wav", "play small.chip"] {
+      expect run_command("{command} -o other.wav") == refusal(3, "other.wav: access is denied")
+    }
+
+    expect run_command("pack other.wav -o e.chip") == refusal(2, "other.wav: access is denied")
+    main_host().edit_disk(disk => { disk.denied = [] })
+    expect read_file_bytes("other.wav") == wav_file(engine())
+  })
+}
+
+test "whichever call to the disk fails, a recording isn't replaced" with scenarios {
+  with_tool(
+    () => for command in ["pack in.wav", "play small.chip"] {
+      write_file("other.wav", wav_file(engine()))
+      for call in 0..100 {
+        main_host().edit_disk(disk => { disk.failing_calls = [call] })
+        outcome = run_command("{command} -o other.wav")
+        has_failed = main_host().edit_disk(disk => disk.failing_calls.is_empty())
+        main_host().edit_disk(disk => { disk.failing_calls = [] })
+        expect outcome.exit_code != 0 and read_file_bytes("other.wav") == wav_file(engine())
+
+        // The last round lets more calls through than a command makes, so each one has failed.
+        if call == 0 { expect has_failed }
+        if call == 99 {
+          expect not has_failed and outcome == not_replaced("other.wav")
         }
       }
     }
