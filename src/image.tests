@@ -76,3 +76,9 @@ test "an impossible image is refused, even with the right checksum" (flaw: Flaw)
   body[flaw.at] = flaw.byte
   expect decode(with_checksum(body)) fails :malformed
 }
+
+test "another version is refused, even with the right checksum" {
+  var body = small_body()
+  body[4] = each(u8(0), 2, 255)
+  expect decode(with_checksum(body)) fails :unknown_version
+}

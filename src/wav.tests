@@ -58,6 +58,14 @@ test "a file that can't be used is refused, with the reason" {
   for size in 12..file.size { expect decode(file[..size]) fails :truncated }
 }
 
+test "a file with the wrong kind or frame size is refused" {
+  var file = header(8000, 2) + sample_bytes([1, 2])
+  expect decode(concat([file[..8], "AVI ", file[12..]])) fails :not_wav
+
+  file.store_le16(32, each(u16(0), 1, 4))
+  expect decode(file) fails :bad_header
+}
+
 test "the header, worked by hand" {
   expect header(8000, 3) == concat([
     "RIFF",
