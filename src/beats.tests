@@ -42,6 +42,15 @@ test "a beat's level is that of its first 40 ms, whatever the recording's rate" 
   expect (measured(track, [0])[0].level - 1000.0).abs() < 10.0
 }
 
+test "a steady offset adds nothing to a beat's level, and a silent beat still has one" {
+  offset = each(i16(0), 9000)
+  var track = Track(11_025, 2000)
+  track.add_tone(0, 1000, 500.0, 1000.0 * F64(2).sqrt())
+  samples = track.recording().samples.map(sample => sample + offset)
+  beats = measure(Recording { rate: 11_025, samples }, [0, 1000], [], Sampler(11_025, 11_025))
+  expect beats.map(beat => beat.level.round()) == [1000.0, 1.0]
+}
+
 test "a covered beat is no louder than the last clear one, or else the first" {
   var track = Track(44_100, 5 * 4410)
   for i, peak in [9000.0, 2000.0, 4000.0, 9000.0, 1000.0] {

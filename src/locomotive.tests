@@ -41,6 +41,17 @@ pub fn Track.add_tone(edit self, start: Size, end: Size, hertz: F64, peak: F64) 
   }
 }
 
+// A steady chord, with a tone in each band, that grows louder by so many decibels at each step.
+pub fn staircase(rate: Rate, length: Size, steps: [(Size, F64)]) -> Recording {
+  var track = Track(rate, length)
+  for hertz in [250.0, 700.0, 2000.0, 5500.0] { track.add_tone(0, length, hertz, 300.0) }
+  for (start, decibels) in steps {
+    for at in start..length { track.signal[at] *= F64(10).pow(decibels / 20.0) }
+  }
+
+  track.recording()
+}
+
 pub fn Track.recording(self) -> Recording {
   samples = @signal.map(value => i16(value.round().to_int_clamped(-32_768, 32_767)))
   Recording { rate: @rate, samples }

@@ -298,3 +298,19 @@ test "the memory is 64K unless it's given" with scenarios {
     expect read_file_bytes("e.chip")?.size == 65_536
   })
 }
+
+test "a beat has to rise by 4 dB, unless --rise is given" with scenarios {
+  (option, count) = each(("", 1), ("--rise 3.5", 2))
+  with_tool(() => {
+    write_file("faint.wav", wav_file(locomotive.staircase(16_000, 24_000, [
+      (9600, 4.3),
+      (16_000, 3.8),
+    ])))
+    listed = run_command("beats faint.wav {option}").stdout.lines()[1..]
+    expect listed.size == count
+
+    expect run_command("pack faint.wav -o e.chip {option}").exit_code == 0
+    expect saved_chip("e.chip").score.map(cue => "{cue.start}")
+      == listed.map(line => copy line.cut('\t').0)
+  })
+}

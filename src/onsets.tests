@@ -43,6 +43,21 @@ test "twenty beats a second are told apart" {
   expect_near(find(track.recording(), usual_rise), starts, 5)
 }
 
+// The window blurs a rise, so a large one hides a small one from a little further away.
+table Pair          | first: F64 | second: F64 | gap_ms: Int | found_ms: List<Int> {
+  echo_is_hidden    | 12.0       | 6.0         | 30          | [0]
+  equals_are_heard  | 8.0        | 8.0         | 35          | [0, 35]
+  echo_is_heard     | 12.0       | 6.0         | 40          | [0, 40]
+  lead_in_is_hidden | 6.0        | 12.0        | 30          | [30]
+  lead_in_is_heard  | 6.0        | 12.0        | 50          | [0, 50]
+}
+
+test "of two rises close together, only the larger counts" (pair: Pair) {
+  steps = [(Size(8000), pair.first), (Size(8000 + 16 * pair.gap_ms), pair.second)]
+  found = find(locomotive.staircase(16_000, 16_000, steps), usual_rise)
+  expect_near(found, pair.found_ms.map(ms => 8000 + 16 * ms), 32)
+}
+
 test "a beat is found on either side of the seam between two tasks" {
   seam = hops_per_task * audio.samples_in(hop_ms, 4000)
   start = seam + each(-25, -1, 0, 1, 25)
