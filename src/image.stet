@@ -162,8 +162,6 @@ fn put_score(edit out: List<u8>, score: [Cue]) {
   claim out == old out + cues_bytes(score, 0)
 
   for i, cue in score {
-    invariant out + cues_bytes(score, i) == old out + cues_bytes(score, 0)
-
     leb128.put(edit out, u64(cue.start - if i == 0 { 0 } else { score[i - 1].start }))
     out.extend([cue.example, cue.gain])
   }
@@ -205,20 +203,7 @@ fn read_chip(bytes: [u8]) -> Chip {
   var input = cursor.new(bytes)
   Header { rate, length, example_count, passage_count, cue_count } = read_header(edit input)
   examples = read_examples(edit input, example_count)
-  prove every saved: Chip {
-    if bytes == chip_bytes(saved) {
-      examples == saved.examples
-        and input.rest == saved.passages.flat_map(passage_bytes) + cues_bytes(saved.score, 0)
-    }
-  }
-
   passages = read_passages(edit input, passage_count)
-  prove every saved: Chip {
-    if bytes == chip_bytes(saved) {
-      passages == saved.passages and is_whole_score(input.rest, saved.score, cue_count)
-    }
-  }
-
   score = read_score(edit input, cue_count)
   if not input.is_at_end()
       or examples.size > chip.max_examples

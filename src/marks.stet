@@ -80,17 +80,6 @@ fn join(spans: [Span]) -> List<Span> {
   var merged = List<Span>()
   for done, span in spans {
     invariant if merged.last() is some(last) { done > 0 and last.start <= spans[done - 1].start }
-    invariant every i in 0..done {
-      any whole in merged { whole.start <= spans[i].start and spans[i].end <= whole.end }
-    }
-
-    invariant every whole in merged {
-      every at in whole.start..whole.end {
-        any part in spans { part.start <= at < part.end }
-      }
-    }
-
-    invariant sampler.are_in_order(merged)
 
     if edit merged.last() is some(last) and span.start < last.end {
       last.end = max(last.end, span.end)

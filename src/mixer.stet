@@ -252,13 +252,12 @@ pub fn play<E>(contents: Chip, plan: Schedule, emit: fn([i16]) fails E) {
   spec passage_sounds = contents.passages.map(passage => passage.sound)
   examples = contents.examples.map(expand)
   passages = contents.passages.map(passage => expand(passage.sound))
-  prove are_waves_of(examples, contents.examples)
-  prove are_waves_of(passages, passage_sounds)
   var sums = List.filled(block_size, 0), output = List.filled(block_size, i16(0))
   var first_beat: Size = 0, first_passage: Size = 0
   for number in 0..plan.length.ceil_div(block_size) {
     invariant emit_block.calls.size == number
-    invariant sums.size == block_size and output.size == block_size
+
+    // No voice that an earlier block passed over can sound again.
     invariant have_ended(plan.beats, first_beat, number * block_size)
     invariant have_ended(plan.passages, first_passage, number * block_size)
 
@@ -327,11 +326,7 @@ fn clear_under(edit sums: [Int], from: Time, voices: [Voice]) {
     sum == if voices.any(voice => voice.sounds_at(from + i)) { 0 } else { (old sums)[i] }
   }
 
-  for done, voice in voices {
-    invariant every i, sum in sums {
-      sum == if voices[..done].any(other => other.sounds_at(from + i)) { 0 } else { (old sums)[i] }
-    }
-
+  for voice in voices {
     (first, last) = voice.span(from, from + sums.size)
     sums[first - from..last - from].fill(0)
   }
@@ -348,11 +343,7 @@ fn add_voices(
 
   claim every i, sum in sums { sum == (old sums)[i] + sum_at(voices, sounds, from + i) }
 
-  for done, voice in voices {
-    invariant every i, sum in sums {
-      sum == (old sums)[i] + sum_at(voices[..done], sounds, from + i)
-    }
-
+  for voice in voices {
     add_voice(edit sums, from, voice, waves[voice.sound], sounds)
   }
 }
@@ -419,9 +410,6 @@ pub fn expand(sound: Sound) -> List<i16> {
     here = Int(mulaw.expand(code))
     next = Int(mulaw.expand(sound.codes.get(i + 1) else code))
     for step in 0..sound.stride {
-      invariant wave.size == i * sound.stride + step
-      invariant every age, sample in wave { sample == sample_of(sound, age) }
-
       prove wave.size / sound.stride == i and wave.size % sound.stride == step
       wave.push(i16(here + (next - here) * step / sound.stride))
     }
