@@ -20,21 +20,32 @@ Reduces a long locomotive recording to a small bank of real exhaust beats and a 
 
 A recording is a PCM or float WAV file, and is mixed down to mono. A beat takes about 4 bytes of score, and a second of stored sound about 11 KB. Packing an hour at 44,100 Hz takes a second or two, and twice the file's size in RAM.
 
+`-o` only replaces an empty file, a chip image, or a WAV file that `play` wrote. Any other file might be a recording, so it's refused.
+
 The exit code is 1 if the job can't be done (too little memory, no beats, or too long for a WAV file), 2 for a bad option or input, and 3 if the output can't be written.
 
 For someone building the chip, the top of src/image.stet gives its memory layout, and `plain_mix` in src/mixer.tests is the mixer in its shortest form.
 
 ## What's proved
-- An image that `pack` saves is never larger than `--memory`.
-- The score has each beat that it was given, on that beat's own sample, and no others. At speed 100 the mixer schedules each on that sample. At another speed it schedules the same example and gain at the scaled time.
-- No example's measured spectrum is closer to a beat's than that of the example it's given. Measuring the spectra, and that they belong to the stored sounds, is only tested.
-- Each marked passage is stored with its own start and length, and is scheduled whole, with no fade or gain, at every speed. Turning seconds into samples, and what the stored samples hold, is only tested.
-- No WAV file or chip image can crash its reader, short of running out of RAM.
-- Companding changes a sample by at most a thirty-second of its size, plus 8 in 32,768.
+Each of these is about a command that runs to its end, and is followed by where its proof stops.
+
+- **It fits.** An image that `pack` saves is never larger than `--memory`. That `pack` only refuses a memory that's too small is only tested.
+- **The file holds what was packed.** Every chip reads back from its image unchanged. The image that `pack` saves was made from the recording and the options that you gave. Reading the WAV file and the options' text is only tested.
+- **Starts are exact.** The saved score has each detected beat on its own sample, and no others. The mixer starts it on that sample at speed 100, and at the scaled time at another speed. The detected starts are in order and inside the recording. That they're the real beats, with none missed, is only tested.
+- **Each beat uses its closest example.** Each example is cut from a detected beat, lasts 400 ms at most, and has no marked part unless a mark overlaps the first 40 ms of every beat. No example's beat has a closer spectrum than that of the example that a cue names. The spectra are taken of the samples that the bank keeps, at the bank's rate. The filter that thins those samples, turning them into codes, and working out a spectrum are only tested.
+- **A whistle keeps its own sound.** The saved passages hold every marked sample and no others, and each is cut from its own place in the recording. The mixer gives a passage back as it's stored, with no beat, fade or gain. Only another passage can overlap it, and only above speed 100. As with an example, filtering and coding its samples is only tested.
+- **The speed doesn't change the pitch.** `play` mixes the image that you name, at the speed that you ask for, and each sample is just what the schedule gives (`output_at` in src/mixer.stet). A beat that sounds alone has the same samples at every speed, until it fades. The table of gains, the WAV header's bytes, and joining the mixer's blocks into the file are only tested.
+- **No file is replaced unchecked.** No command changes a file except by saving its output, after the check of that path has let it go. That the check tells chuff's own files from a recording is only tested. A file that's put there after the check isn't noticed.
+- **Bad files.** No WAV file or chip image can crash its reader, short of running out of RAM. No image is accepted unless its checksum matches. That damage is noticed is only tested, with every flipped bit and every cut of a small image.
+- **Companding** changes a sample by at most a thirty-second of its size, plus 8 in 32,768. That its codes are those of G.711 is only tested.
 
 ## What's only tested
+Besides what's named above:
 - Finding the beats, on made-up recordings with rumble, hiss, hum and a whistle. Nobody has yet tried a real locomotive, or listened to the result.
-- That the groups are sensible, that the examples are real beats, and that the gains match the recording.
-- That `pack` only refuses a memory that's too small, and that an image reads back as it was written.
-- That the mixer's samples follow its schedule and keep their pitch. It's compared with a plain mixer.
-- That a damaged image is refused, that an input is never overwritten, and that a failed save leaves the old image.
+- That the groups are sensible, and that the gains match the recording.
+- The options' defaults, the messages and the exit codes.
+- That a failed save leaves the old image, and that the same recording always gives the same image.
+
+## What's checked at run time
+- An image's checksum and contents are checked whenever it's read, and the output's path whenever it's about to be written.
+- Outside the two readers and the companding, it isn't proved that the program can't stop with a panic. An index, a sum, a `require`, or a condition of a type in src/chip.stet is checked as it runs, unless the compiler has proved it. So a slip there stops `pack` before it saves an impossible chip.
