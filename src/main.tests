@@ -1,6 +1,7 @@
 // These tests run the real main on a simulated machine.
 import server/scenarios {
-  CommandResult, check_all_or_nothing, main_host, read_file_bytes, run_command, write_file,
+  CommandResult, check_all_or_nothing, main_host, read_file, read_file_bytes, run_command,
+  write_file,
 }
 import ./chip { Cue, Passage, Sound }
 import ./locomotive { Track }
@@ -209,6 +210,17 @@ test "no command replaces a recording, whatever its name or format" with scenari
       }
     }
   )
+}
+
+test "notes that begin with the program's name aren't taken for an image" with scenarios {
+  notes = "CHUFF settings for the BR 50\n"
+  with_tool(() => {
+    write_file("notes.txt", notes)
+    for command in ["pack in.wav", "play small.chip"] {
+      expect run_command("{command} -o notes.txt") == not_replaced("notes.txt")
+      expect read_file("notes.txt") == notes
+    }
+  })
 }
 
 test "a file that can't be read isn't replaced" with scenarios {
