@@ -175,7 +175,12 @@ pub table Problem | message: Str {
 }
 
 // Whether these are the first bytes of an image, which may be damaged.
-pub fn has_magic(head: [u8]) -> Bool { head.starts_with(magic) }
+pub fn has_magic(head: [u8]) -> Bool {
+  // No text is taken for an image, since text has no zero byte.
+  claim if result { head.has(0) }
+
+  head.starts_with(magic)
+}
 
 pub fn decode(bytes: [u8]) -> Chip fails Problem {
   claim every contents: Chip {
