@@ -174,12 +174,13 @@ pub table Problem | message: Str {
   malformed       | "the image's bank or score is impossible"
 }
 
-// Whether these are the first bytes of an image, which may be damaged.
-pub fn has_magic(head: [u8]) -> Bool {
+// Whether these bytes begin with an image's name, version and rate. The rest may be damaged.
+pub fn begins_image(head: [u8]) -> Bool {
   // No text is taken for an image, since text has no zero byte.
   claim if result { head.has(0) }
 
-  head.starts_with(magic)
+  rate = head.le32(magic.size + 1) else return false
+  head.starts_with(magic) and head[magic.size] == version and Rate.of(rate) is not none
 }
 
 pub fn decode(bytes: [u8]) -> Chip fails Problem {
@@ -192,7 +193,7 @@ pub fn decode(bytes: [u8]) -> Chip fails Problem {
     bytes.size >= 4 and bytes.le32(bytes.size - 4) == crc.crc32_of(0, bytes[..bytes.size - 4])
   }
 
-  if not has_magic(bytes) { fail :not_an_image }
+  if not bytes.starts_with(magic) { fail :not_an_image }
   if bytes.size < frame_size { fail :bad_checksum }
   if bytes[magic.size] != version { fail :unknown_version }
   end = bytes.size - 4

@@ -82,3 +82,13 @@ test "another version is refused, even with the right checksum" {
   body[4] = each(u8(0), 2, 255)
   expect decode(with_checksum(body)) fails :unknown_version
 }
+
+test "an image is known by its name, version and rate" (rate: Rate) {
+  head = encode(Chip { ..small_chip(), rate })[..9]
+  expect begins_image(head) and not begins_image(head[..8])
+  for at in [0, 1, 2, 3, 4, 8] {
+    var changed = copy head
+    changed[at] ^= 2
+    expect not begins_image(changed)
+  }
+}

@@ -186,7 +186,7 @@ fn is_replaceable(path: Path) -> Bool fails io.Error {
   file = io.open(path)
   size = file.size()
   head = file.read_exact(0, min(size, wav.header_size)) else return false
-  image.has_magic(head) or wav.is_own_file(head, size)
+  image.begins_image(head) or wav.is_own_file(head, size)
 }
 
 fn print(text: Str) {
