@@ -3,6 +3,7 @@ import server/scenarios {
   CommandResult, check_all_or_nothing, main_host, read_file, read_file_bytes, run_command,
   write_file,
 }
+import unix
 import ./chip { Cue, Passage, Sound }
 import ./locomotive { Track }
 
@@ -221,6 +222,16 @@ test "notes that begin with the program's name aren't taken for an image" with s
       expect read_file("notes.txt") == notes
     }
   })
+}
+
+// The system gives a size of 0 for a whole disk, however much is on it.
+test "a memory card isn't taken for an empty file"
+    with Fs, Disk, FileInfo, FileControl = system.FakeDisk.new() {
+  Fs.files["card"] = []
+  expect is_replaceable("card")
+  :ok(empty) = FileInfo.stat.calls[0].result else panic("it was looked up")
+  FileInfo.stat.answer_next(:ok(unix.Metadata { ..empty, kind: :block_device }))
+  expect not is_replaceable("card")
 }
 
 test "a file that can't be read isn't replaced" with scenarios {
