@@ -179,6 +179,13 @@ fn refuse_to_replace(output: cli.File) {
 }
 
 fn is_replaceable(path: Path) -> Bool fails io.Error {
+  // Nothing is written over but a file or a stream.
+  claim if succeeds and result {
+    any io.stat(_) returned found {
+      if found is some(stat) { stat.kind is :file | :pipe | :socket | :char_device }
+    }
+  }
+
   // An empty file has nothing to lose, and reading from a pipe or a terminal would wait.
   stat = io.stat(path) else return true
   if stat.size == 0 or stat.kind is :pipe | :char_device { return true }
