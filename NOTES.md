@@ -29,5 +29,5 @@
 - A recording with no beats is refused, unless it has a mark.
 - At another speed, a start is rounded down to a whole sample. A beat fades out over the 20 ms after the next one starts. If its example ends first, it fades over as long as the silence that follows, from 20 ms up to half its length.
 - A passage is never cut short. At a high speed passages may overlap, and the output runs on to the last one's end. A sum beyond full scale is clipped.
-- `-o` replaces only an empty file, a chip image (even one that's damaged after its first 9 bytes), or a WAV file with just the header and size that `play` gave it, and never the command's own input. It refuses any other file, or one that it can't read. It looks just before it starts writing, so a file that's put there after that isn't noticed.
+- `-o` replaces only an empty file, a chip image (even one that's damaged after its first 9 bytes), or a WAV file with just the header and size that `play` gave it, and never the command's own input. It refuses any other file, one that it can't read, and a block device such as a memory card. A character device is taken for a stream, and is written to. It looks just before it starts writing, so a file that's put there after that isn't noticed.
 - The same recording and options always give the same image.

@@ -186,9 +186,13 @@ fn is_replaceable(path: Path) -> Bool fails io.Error {
     }
   }
 
-  // An empty file has nothing to lose, and reading from a pipe or a terminal would wait.
   stat = io.stat(path) else return true
-  if stat.size == 0 or stat.kind is :pipe | :char_device { return true }
+  match stat.kind {
+    :file => if stat.size == 0 { return true }
+    :pipe | :socket | :char_device => return true  // Reading from a stream would wait.
+    :folder => fail io.error(path, :is_folder)
+    :block_device | :link | :unknown => return false  // Even a full disk has a size of 0.
+  }
 
   file = io.open(path)
   size = file.size()
