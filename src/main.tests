@@ -76,6 +76,19 @@ test "a recording that can't be read is refused" with scenarios {
   })
 }
 
+test "a recording whose header stops short of its samples is refused" with scenarios {
+  // The recorder last wrote its header after half a second, and then its battery ran out.
+  whole = wav_file(engine())
+  first_half = wav_file(Recording { rate: 8000, samples: engine().samples[..4000] })
+  with_tool(() => {
+    write_file("stale.wav", first_half + whole[first_half.size..])
+    for command in ["beats stale.wav", "pack stale.wav -o e.chip"] {
+      expect run_command(command)
+        == refusal(2, "stale.wav: the WAV file holds more than its header says")
+    }
+  })
+}
+
 test "show prints a summary, or the score" with scenarios {
   with_tool(() => {
     expect run_command("show small.chip").stdout.lines() == [
