@@ -1,3 +1,5 @@
+import random
+
 fn chunk(name: Str, body: [u8]) -> List<u8> {
   concat([name, u32(body.size).le_bytes(), body, List.filled(body.size % 2, u8(0))])
 }
@@ -43,6 +45,26 @@ test "other chunks are skipped, and the data's size may be unknown" {
   format = chunk("fmt ", format_body(1, 1, 16))
   expect decode(riff([chunk("LIST", "odd"), format, chunk("data", [7, 0])])).samples == [7]
   expect decode(riff([format, concat(["data", [255, 255, 255, 255, 7, 0]])])).samples == [7]
+}
+
+test "no sound is left unread, whatever size the header gives" {
+  format = format_body(1, each(u16(1), 3), each(u16(8), 16, 24, 32))
+  var rng = random.new(1)
+  sound = List.filled_by(41 * Int(format.load_le16(12)), _ => u8(1 + rng.below(255)))
+  for size in 0..=sound.size {
+    file = riff([chunk("fmt ", format), concat(["data", u32(size).le_bytes(), sound])])
+    count = decode(file).samples.size catch _ { -1 }
+    expect count == if size == sound.size { 41 } else { -1 }
+  }
+}
+
+test "chunks, a tag or zeros may follow the samples, with or without padding" {
+  start = riff([chunk("fmt ", format_body(1, 1, 8)), chunk("data", [129])[..each(9, 10)]])
+  chunks = concat([chunk("LIST", "odd")[..each(11, 12)], chunk("cue ", [0, 0, 0, 0])])
+  for ending in ["", "\0\0\0", "ID3 tag", "TAG of a title", "APETAGEX tag"] {
+    expect decode(concat([start, ending])).samples == [256]
+    expect decode(concat([start, chunks, ending])).samples == [256]
+  }
 }
 
 test "a file that can't be used is refused, with the reason" {
