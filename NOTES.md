@@ -16,7 +16,7 @@
 6. A damaged file is refused, and my recording is never overwritten.
 
 ## Other rules
-- A recording's sample rate has to be from 1,000 to 1,000,000 Hz. It's cut to 16 bits, and floats beyond full scale are clipped. A WAV file that's shorter than its header says is refused.
+- A recording's sample rate has to be from 1,000 to 1,000,000 Hz. It's cut to 16 bits, and floats beyond full scale are clipped. A WAV file that's shorter than its header says is refused. So is one with anything after its samples but whole chunks, an ID3 or APE tag, or zeros, since that may be more of the recording.
 - The bank's rate is the recording's, divided by the largest whole number that keeps it at or above `--bank-rate`. That goes for passages too.
 - Any sudden rise counts as a beat, even a clank or the start of a whistle. Of two rises within about 30 ms, only the larger counts, and a much larger one can hide another that's under 50 ms away. One in the recording's last 20 ms may be missed.
 - An example lasts until the next beat or marked passage, and for 400 ms at most. Steady background sound isn't kept between beats.

@@ -6,6 +6,7 @@ import ./audio { Rate, Recording }
 pub table Problem  | message: Str {
   not_wav          | "it isn't a WAV file"
   truncated        | "the WAV file is cut short"
+  overlong         | "the WAV file holds more than its header says"
   bad_header       | "the WAV file's header is damaged"
   unknown_encoding | "its samples aren't PCM of 8 to 32 bits, or floats of 32 or 64"
   bad_rate         | "its sample rate isn't from 1,000 to 1,000,000 Hz"
@@ -23,6 +24,9 @@ const extensible_tag = 0xfffe
 // A program that writes to a pipe can't go back to fill in a size, so it leaves this.
 const unknown_size = 0xffff_ffff
 
+// Programs that label music add these to a file's end, outside any chunk.
+const tags: List<Text> = ["ID3", "TAG", "APETAGEX"]
+
 // Mixes the channels down to one, with 16 bits a sample.
 pub fn decode(file: [u8]) -> Recording fails Problem {
   if not file.starts_with("RIFF") or file.slice(8, 12) != "WAVE".bytes { fail :not_wav }
@@ -33,11 +37,30 @@ pub fn decode(file: [u8]) -> Recording fails Problem {
     name = rest[..4]
     is_open_ended = name == "data".bytes and size == unknown_size
     body = (if is_open_ended { rest[8..] } else { rest.slice(8, 8 + size) else fail :truncated })
-    if name == "data".bytes { return read_samples(body, format else fail :bad_header) }
+    if name == "data".bytes {
+      // A recorder that loses power leaves a size that's too small, as does one that passes 4 GB.
+      if not has_no_sound(rest[8 + body.size..], size) { fail :overlong }
+      return read_samples(body, format else fail :bad_header)
+    }
+
     if name == "fmt ".bytes { format = read_format(body) }
 
     // Chunks are padded to an even size.
     rest = rest.slice(8 + size + size % 2, rest.size) else fail :truncated
+  }
+}
+
+// Whether the bytes after a chunk of that size are only whole chunks, and then a tag or zeros.
+fn has_no_sound(bytes: [u8], size_before: Int) -> Bool {
+  var rest = bytes, size = size_before
+  loop {
+    // Not every program pads a chunk to an even size.
+    if size % 2 == 1 and rest.size > 0 and not rest[0].is_letter() { rest = rest[1..] }
+    if rest.all(byte => byte == 0) or tags.any(tag => rest.starts_with(tag)) { return true }
+
+    size = Int(rest.le32(4) else return false)
+    if not rest[..4].all(byte => byte is ' '..='~') { return false }
+    rest = rest.slice(8 + size, rest.size) else return false
   }
 }
 
