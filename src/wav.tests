@@ -10,7 +10,7 @@ fn format_body(tag: u16, channels: u16, bits: u16, rate: u32 = 8000) -> List<u8>
   body.put_le16(channels)
   body.put_le32(rate)
   body.put_le32(0)
-  body.put_le16(channels * bits / 8)
+  body.put_le16(channels * bits.ceil_div(8))
   body.put_le16(bits)
   body
 }
@@ -34,6 +34,12 @@ test "each encoding is scaled to 16 bits" {
 
   extensible = format_body(0xfffe, 1, 16) + [22, 0, 16, 0, 4, 0, 0, 0, 1, 0]
   expect samples_of(extensible, [5, 0]) == [5]
+}
+
+test "PCM of any depth from 8 to 32 bits is read from the top of its bytes" {
+  bits = each(8..=32)
+  half_scale = List.filled(bits.ceil_div(8) - 1, u8(0)) + [if bits == 8 { 0xc0 } else { 0x40 }]
+  expect samples_of(format_body(1, 2, u16(bits)), half_scale + half_scale) == [16_384]
 }
 
 test "channels are averaged" {
