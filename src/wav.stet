@@ -68,7 +68,9 @@ fn read_format(chunk: [u8]) -> Format fails Problem {
   if chunk.size < 16 { fail :bad_header }
   var tag = chunk.load_le16(0)
   if tag == extensible_tag { tag = chunk.le16(24) else fail :bad_header }
-  bits = Int(chunk.load_le16(14))
+
+  // A sample of 12 or 20 bits, say, is stored in the top of whole bytes.
+  bits = Int(chunk.load_le16(14)).round_up(8)
   encoding: Encoding = match (tag, bits) {
     (wav.pcm_tag, 8) => :pcm8
     (wav.pcm_tag, 16) => :pcm16
