@@ -79,6 +79,11 @@ test "steady sounds have no beats" {
   expect find(track.recording(), usual_rise) == []
 }
 
+test "silence has no beat, however small a rise is asked for" {
+  silence = Recording { rate: 8000, samples: List.filled(800, i16(0)) }
+  for power in -300..=2 { expect find(silence, F64(10).powi(power)) == [] }
+}
+
 test "the starts rise and are inside the recording, whatever it holds" (runs: List<(i16, u8)>) {
   samples = runs.flat_map(((level, size)) => List.filled_by(size, i => level / i16(1 + i % 3)))
   starts = find(Recording { rate: 1000, samples }, 0.5)
