@@ -32,7 +32,7 @@ pub fn find(recording: Recording, min_rise: F64) -> List<Samples> {
     envelope.step_at(at).decibels(recording.rate)
   })
 
-  peaks = find_peaks(rises, F32(min_rise))
+  peaks = find_peaks(rises, min_rise)
   parallel.map(peaks, peak => {
     from = max(peak - look_back_hops, 0) * hop
     to = min((peak + window_hops) * hop, recording.samples.size)
@@ -41,7 +41,7 @@ pub fn find(recording: Recording, min_rise: F64) -> List<Samples> {
 }
 
 // Returns each hop whose rise is enough, and is the largest nearby. The earliest wins a tie.
-fn find_peaks(rises: [F32], min_rise: F32) -> List<Size> {
+fn find_peaks(rises: [F32], min_rise: F64) -> List<Size> {
   claim every i in 1..result.size { result[i - 1] + gap_hops < result[i] }
   claim every peak in result { peak < rises.size }
 
@@ -52,7 +52,7 @@ fn find_peaks(rises: [F32], min_rise: F32) -> List<Size> {
         and every i in peak..min(peak + gap_hops + 1, rises.size) { rises[i] <= rises[peak] }
     }
 
-    if rise < min_rise { continue }
+    if F64(rise) < min_rise { continue }
     earlier = rises[max(at - gap_hops, 0)..at]
     later = rises[at..].first_items(gap_hops + 1)
     if earlier.all(other => other < rise) and later.all(other => other <= rise) { peaks.push(at) }
