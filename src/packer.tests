@@ -217,3 +217,13 @@ test "in a thinned bank, a whistle keeps its pitch and its place at any speed" {
     expect (Int(output[start + age]) - original[age]).abs() < 700
   }
 }
+
+test "in a thinned bank, no trace of a whistle gets into the example before it" {
+  var track = Track(44_100, 12_000)
+  track.add_beat(1000, :short)
+  passage = Span { start: 8820, end: 12_000 }
+  settings = Settings { memory: 8000, bank_rate: 11_025 }
+  without = pack(track.recording(), [1000], [passage], settings)
+  track.add_tone(passage.start, passage.end, 900.0, 20_000.0)
+  expect pack(track.recording(), [1000], [passage], settings).examples == without.examples
+}
