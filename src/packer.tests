@@ -227,3 +227,23 @@ test "in a thinned bank, no trace of a whistle gets into the example before it" 
   track.add_tone(passage.start, passage.end, 900.0, 20_000.0)
   expect pack(track.recording(), [1000], [passage], settings).examples == without.examples
 }
+
+test "a beat's sound, spectrum and level depend on its own samples alone" (
+  before: [i16; 50],
+  after: [i16; 50],
+) {
+  var track = Track(44_100, 2000)
+  track.add_beat(0, :short, level: 300.0)
+  own = track.recording().samples
+  apart = Recording { rate: 44_100, samples: List.filled(50, i16(0)) + own + [i16(0); 50] }
+  crowded = Recording { rate: 44_100, samples: before + own + after }
+
+  cutter = Sampler(44_100, 11_025)
+  expect beats.measure(crowded, [50, 2050], [], cutter)[0]
+    == beats.measure(apart, [50, 2050], [], cutter)[0]
+
+  marked = [Span { start: 0, end: 50 }, Span { start: 2050, end: 2100 }]
+  settings = Settings { memory: 1000, bank_rate: 11_025 }
+  expect pack(crowded, [50], marked, settings).examples
+    == pack(apart, [50], marked, settings).examples
+}
