@@ -23,7 +23,7 @@
 - "Closest" is the least squared difference between spectra of 16 bands in 6 slices of time, taken before companding and whatever the loudness. The earlier example wins a tie.
 - The bank has at most 256 examples, and never two with the same spectrum.
 - No beat or passage is dropped to save memory. If they don't fit with one example, the refusal says how much would do.
-- A gain matches the loudness of a beat's first 40 ms, in steps of 0.38 dB, and stops at 48 dB either way.
+- A gain matches the loudness of a beat's first 40 ms, not counting a steady offset, in steps of 0.38 dB, and stops at 48 dB either way.
 - A beat whose first 40 ms overlap a passage isn't stored as an example, unless all beats are like that. Its gain makes it no louder than the last clear beat before it, or else the first one after.
 - Marks go to the nearest sample, and ones that overlap are joined. One that goes past the end or holds no sample is refused.
 - A recording with no beats is refused, unless it has a mark.

@@ -46,10 +46,11 @@ pub fn measure(
     }
   }
 
-  // Its spectrum is that of the samples that the bank would keep, at the bank's rate.
+  // Its spectrum is that of its own samples alone, as the bank would keep them, at the bank's rate.
   claim every beat in result {
-    kept = cutter.thin(recording.samples, beat.span)
-    beat.spectrum == Analyzer(F64(recording.rate) / F64(cutter.stride)).spectrum(kept)
+    recording.samples.slice(beat.span.start, beat.span.end) is some(own)
+      and beat.spectrum
+        == Analyzer(F64(recording.rate) / F64(cutter.stride)).spectrum(cutter.thin_alone(own))
   }
 
   analyzer = Analyzer(F64(recording.rate) / F64(cutter.stride))
@@ -65,7 +66,7 @@ pub fn measure(
     }
 
     span = Span { start, end }
-    sound = cutter.thin(recording.samples, span)
+    sound = cutter.thin_alone(recording.samples[start..end])
     level = level_of(sound.first_items(attack.ceil_div(cutter.stride)))
     Beat { span, spectrum: analyzer.spectrum(sound), level, is_covered }
   })

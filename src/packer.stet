@@ -82,6 +82,11 @@ fn sound_at(recording: Recording, span: Span, cutter: Sampler) -> Sound? {
   cutter.sound(recording.samples, span)
 }
 
+// The same for a beat, whose sound comes from its own samples alone.
+fn example_at(recording: Recording, span: Span, cutter: Sampler) -> Sound? {
+  cutter.sound_alone(recording.samples[span.start..span.end])
+}
+
 // Whether the examples are the sounds of the beats at these positions, in the same order. None of
 // them may be covered, unless all beats are.
 spec fn are_cut_from(
@@ -94,7 +99,7 @@ spec fn are_cut_from(
   examples.size == sources.size
     and may_be_stored(measured, sources)
     and every number, at in sources {
-      sound_at(recording, measured[at].span, cutter) == examples[number]
+      example_at(recording, measured[at].span, cutter) == examples[number]
     }
 }
 
@@ -127,7 +132,10 @@ fn cut_examples(
   claim result.sum(sound => 5 + sound.codes.size)
     == sources.sum(at => size_at(measured, at, cutter))
 
-  sources.map(at => cutter.sound(recording.samples, measured[at].span))
+  sources.map(at => {
+    span = measured[at].span
+    cutter.sound_alone(recording.samples[span.start..span.end])
+  })
 }
 
 // Returns the positions of the beats that may become examples. A covered one has some of a whistle

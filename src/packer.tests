@@ -178,23 +178,28 @@ test "in a thinned bank, each beat plays the closest stored beat, at its own lou
   })
 
   sources = contents.examples.map(example => {
-    spans.find_where(span => cutter.sound(recording.samples, span) == example)
+    spans.find_where(span => cutter.sound_alone(recording.samples[span.start..span.end]) == example)
       else panic("each example is a real beat")
   })
 
   expect 2 <= sources.size < 7 and not sources.has(4)
   expect contents.examples.all(example => example.stride == stride)
 
-  thinned = spans.map(span => cutter.thin(recording.samples, span))
+  thinned = spans.map(span => cutter.thin_alone(recording.samples[span.start..span.end]))
   spectra = thinned.map(sound => spectrum.Analyzer(F64(rate) / F64(stride)).spectrum(sound))
-  levels = thinned.map(sound => loudness(sound[..rate / 25 / stride].map(whole_sample)))
+  levels = thinned.map(sound => {
+    attack = sound[..rate / 25 / stride]
+    offset = attack.sum() / F32(attack.size)
+    loudness(attack.map(value => whole_sample(value - offset)))
+  })
+
   for i, cue in contents.score {
     closest = sources.find_min_by(at => spectrum.distance(spectra[i], spectra[at]))
     expect cue.start == times[i] and closest == Int(cue.example)
 
     // The whistle covers beat 4, which is held to the loudness of beat 3.
     wanted = levels[if i == 4 { 3 } else { i }] - levels[sources[cue.example]]
-    expect (0.3763 * F64(Int(cue.gain) - 128) - wanted).abs() < 0.3
+    expect (0.3763 * F64(Int(cue.gain) - 128) - wanted).abs() < 0.19  // half a step
   }
 }
 

@@ -51,18 +51,29 @@ pub fn Sampler.new(rate: Rate, bank_rate: BankRate) -> Sampler {
 pub simd fn Sampler.thin(self, samples: [i16], span: Span) -> List<F32> {
   require span.end <= samples.size
 
-  // Beyond its ends, the recording counts as silent.
   half = @taps.size / 2
   var padded = List.filled(span.length() + 2 * half, F32(0))
-  from = max(span.start - half, 0)
+  first = span.start - half
+  from = max(first, 0)
   source = samples[from..min(span.end + half, samples.size)]
-  edit target = padded[from - (span.start - half)..][..source.size]
+  edit target = padded[from - first..][..source.size]
   for i, sample in source { target[i] = F32(sample) }
+
+  // The samples are mirrored at their ends. Silence there would turn rumble into a click.
+  for at in first..0 { padded[at - first] = F32(mirrored(samples, at)) }
+  for at in samples.size..span.end + half { padded[at - first] = F32(mirrored(samples, at)) }
 
   List.filled_by(span.length().ceil_div(@stride), i => {
     math.dot(@taps, padded[i * @stride..][..@taps.size])
   })
 }
+
+fn mirrored(samples: [i16], at: Int) -> i16 {
+  place = at.floor_mod(2 * samples.size)
+  samples[min(place, 2 * samples.size - 1 - place)]
+}
+
+expect [-4, -3, -2, -1, 3, 4].map(at => mirrored([1, 2, 3], at)) == [3, 3, 2, 1, 3, 2]
 
 // Returns the span as the chip stores it.
 pub fn Sampler.sound(self, samples: [i16], span: Span) -> Sound {
@@ -74,4 +85,16 @@ pub fn Sampler.sound(self, samples: [i16], span: Span) -> Sound {
   })
 
   Sound { length: span.length(), stride: @stride, codes }
+}
+
+// The filter reads past a span's ends. These two are given just a beat's own samples, so that
+// nothing of the whistle or the beat beside it can get in.
+pub fn Sampler.thin_alone(self, own: [i16]) -> List<F32> {
+  @thin(own, Span { start: 0, end: own.size })
+}
+
+pub fn Sampler.sound_alone(self, own: [i16]) -> Sound {
+  claim result.length == own.size and result.stride == @stride
+
+  @sound(own, Span { start: 0, end: own.size })
 }

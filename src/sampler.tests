@@ -40,3 +40,8 @@ test "a span may touch both ends of the recording" {
     Sampler(44_100, 11_025).sound(List.filled(size, i16(32_767)), Span { start: 0, end: size })
   expect sound.length == size and sound.codes.all(code => mulaw.expand(code) > 5000)
 }
+
+test "a steady offset stays steady, right to both ends" {
+  thinned = Sampler(44_100, 11_025).thin_alone(List.filled(each(1, 5, 100), i16(9000)))
+  expect thinned.all(value => value.round() == 9000.0)
+}
