@@ -252,3 +252,22 @@ test "a beat's sound, spectrum and level depend on its own samples alone" (
   expect pack(crowded, [50], marked, settings).examples
     == pack(apart, [50], marked, settings).examples
 }
+
+// Companding changes a quiet sound's spectrum the most.
+test "in a quiet recording, each beat plays the example that's closest as it's stored" {
+  times = List.filled_by(24, i => Samples(1000 * i))
+  var track = Track(8000, 24_000)
+  for i, start in times {
+    track.add_beat(start, Timbre.all[i % 3], level: 20.0 + 5.0 * F64(i))
+  }
+
+  recording = track.recording()
+  contents = pack(recording, times, [], Settings { memory: 9000, bank_rate: 8000 })
+
+  analyzer = spectrum.Analyzer(8000.0)
+  stored = contents.examples.map(sound => analyzer.spectrum(mixer.expand(sound).map(x => F32(x))))
+  for cue in contents.score {
+    heard = analyzer.spectrum(recording.samples[cue.start..][..1000].map(x => F32(x)))
+    expect stored.find_min_by(example => spectrum.distance(heard, example)) == Int(cue.example)
+  }
+}
