@@ -1,9 +1,10 @@
 // Measures each beat of a recording, and writes the score that plays them with a few examples.
 import math
 import parallel
-import ./audio { Recording, Samples }
-import ./chip { Cue }
+import ./audio { Rate, Recording, Samples }
+import ./chip { Cue, Sound }
 import ./groups
+import ./mulaw
 import ./sampler { Sampler, Span }
 import ./spectrum { Analyzer, Spectrum }
 
@@ -92,6 +93,18 @@ fn level_of(sound: [F32]) -> F32 {
   offset = math.sum(sound) / F32(sound.size)
   power = sound.sum(value => (value - offset) * (value - offset)) / F32(sound.size)
   max(power.sqrt(), 1.0)
+}
+
+// Returns the spectra of the sounds as the chip holds them, with the noise that companding adds.
+pub fn stored_spectra(sounds: [Sound], rate: Rate) -> List<Spectrum> {
+  claim result.size == sounds.size
+  claim every i, sound in sounds { result[i] == stored_spectrum(sound, rate) }
+
+  sounds.map(sound => stored_spectrum(sound, rate))
+}
+
+fn stored_spectrum(sound: Sound, rate: Rate) -> Spectrum {
+  Analyzer(F64(rate) / F64(sound.stride)).spectrum(sound.codes.map(code => F32(mulaw.expand(code))))
 }
 
 // Whether each beat's cue names the closest example, if the examples are the beats at `sources`.

@@ -1,6 +1,6 @@
 // Turns a recording and its beats into a bank and a score that fit the chip.
 import ./audio { Recording, Samples }
-import ./beats { Beat, names_closest }
+import ./beats { Beat }
 import ./chip { Chip, Passage, Sound }
 import ./groups
 import ./image
@@ -44,14 +44,21 @@ pub fn pack(recording: Recording, starts: [Samples], marked: [Span], settings: S
     every i, passage in result.passages { sound_at(recording, marked[i], cutter) == passage.sound }
   }
 
-  // Each example is the sound of a real beat, and each cue names the example whose beat is closest.
+  // Each example is the sound of a real beat.
   claim if succeeds {
     cutter = Sampler(recording.rate, settings.bank_rate)
     measured = beats.measure(recording, starts, marked, cutter)
     any sources: List<Size> {
       are_cut_from(result.examples, recording, measured, sources, cutter)
-        and names_closest(result.score, measured, sources)
     }
+  }
+
+  // Each cue names the example that's closest to its beat, judged by the bytes that are stored.
+  claim if succeeds {
+    cutter = Sampler(recording.rate, settings.bank_rate)
+    measured = beats.measure(recording, starts, marked, cutter)
+    stored = beats.stored_spectra(result.examples, result.rate)
+    every i, cue in result.score { groups.is_closest(measured[i].spectrum, stored, cue.example) }
   }
 
   cutter = Sampler(recording.rate, settings.bank_rate)
