@@ -20,8 +20,8 @@
 - The bank's rate is the recording's, divided by the largest whole number that keeps it at or above `--bank-rate`. That goes for passages too.
 - Any sudden rise counts as a beat, even a clank or the start of a whistle. Of two rises within about 30 ms, only the larger counts, and a much larger one can hide another that's under 50 ms away. One in the recording's last 20 ms may be missed.
 - An example lasts until the next beat or marked passage, and for 400 ms at most. Steady background sound isn't kept between beats.
-- "Closest" is the least squared difference between spectra of 16 bands in 6 slices of time, taken before companding and whatever the loudness. The earlier example wins a tie.
-- The bank has at most 256 examples, and never two with the same spectrum.
+- "Closest" is the least squared difference between spectra of 16 bands in 6 slices of time, whatever the loudness. The beat is taken as it was recorded, at the bank's rate, and the example as it's stored, after companding. The earlier example wins a tie.
+- The bank has at most 256 examples, and never two from beats with the same spectrum. In a very quiet recording, companding can change an example so much that no beat uses it.
 - No beat or passage is dropped to save memory. If they don't fit with one example, the refusal says how much would do.
 - A gain matches the loudness of a beat's first 40 ms, not counting a steady offset, in steps of 0.38 dB, and stops at 48 dB either way.
 - A beat whose first 40 ms overlap a passage isn't stored as an example, unless all beats are like that. Its gain makes it no louder than the last clear beat before it, or else the first one after.

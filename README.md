@@ -32,7 +32,7 @@ Each of these is about a command that runs to its end, and is followed by where 
 - **It fits.** An image that `pack` saves is never larger than `--memory`. That `pack` only refuses a memory that's too small is only tested.
 - **The file holds what was packed.** Every chip reads back from its image unchanged. The image that `pack` saves was made from the recording and the options that you gave. Reading the WAV file and the options' text is only tested.
 - **Starts are exact.** The saved score has each detected beat on its own sample, and no others. The mixer starts it on that sample at speed 100, and at the scaled time at another speed. The detected starts are in order and inside the recording. That they're the real beats, with none missed, is only tested.
-- **Each beat uses its closest example.** Each example is cut from a detected beat, lasts 400 ms at most, and has no marked part unless a mark overlaps the first 40 ms of every beat. No example's beat has a closer spectrum than that of the example that a cue names. The spectra are taken of the samples that the bank keeps, at the bank's rate. The filter that thins those samples, turning them into codes, and working out a spectrum are only tested.
+- **Each beat uses its closest example.** Each example is cut from a detected beat, lasts 400 ms at most, and has no marked part unless a mark overlaps the first 40 ms of every beat. No example, as it's stored, has a spectrum closer to a beat's than the one that its cue names. A beat's spectrum is taken of its own samples alone, at the bank's rate. The filter that thins those samples, turning them into codes, and working out a spectrum are only tested.
 - **A whistle keeps its own sound.** The saved passages hold every marked sample and no others, and each is cut from its own place in the recording. The mixer gives a passage back as it's stored, with no beat, fade or gain. Only another passage can overlap it, and only above speed 100. As with an example, filtering and coding its samples is only tested.
 - **The speed doesn't change the pitch.** `play` mixes the image that you name, at the speed that you ask for, and each sample is just what the schedule gives (`output_at` in src/mixer.stet). A beat that sounds alone has the same samples at every speed, until it fades. The table of gains, the WAV header's bytes, and joining the mixer's blocks into the file are only tested.
 - **No file is replaced unchecked.** No command changes a file except by saving its output, after the check of that path has let it go. That the check tells chuff's own files from a recording is only tested. A file that's put there after the check isn't noticed.

@@ -107,24 +107,18 @@ fn stored_spectrum(sound: Sound, rate: Rate) -> Spectrum {
   Analyzer(F64(rate) / F64(sound.stride)).spectrum(sound.codes.map(code => F32(mulaw.expand(code))))
 }
 
-// Whether each beat's cue names the closest example, if the examples are the beats at `sources`.
-pub spec fn names_closest(cues: [Cue], beats: [Beat], sources: [Size]) -> Bool {
-  cues.size == beats.size and sources.all(at => at < beats.size) and every i, cue in cues {
-    groups.is_closest(beats[i].spectrum, sources.map(at => beats[at].spectrum), cue.example)
-  }
-}
-
 // Returns a cue for each beat, which plays the closest example at the beat's loudness. The examples
-// are the beats at `sources`.
-pub fn score(beats: [Beat], sources: [Size]) -> List<Cue> {
+// were cut from the beats at `sources`, and have the spectra in `stored`.
+pub fn score(beats: [Beat], sources: [Size], stored: [Spectrum]) -> List<Cue> {
+  require stored.size == sources.size
   require sources.size <= chip.max_examples, sources.size > 0 or beats.size == 0
 
-  claim names_closest(result, beats, sources)
+  claim result.size == beats.size
+  claim every i, cue in result { groups.is_closest(beats[i].spectrum, stored, cue.example) }
   claim every i, cue in result { cue.start == beats[i].span.start }
 
-  spectra = sources.map(at => beats[at].spectrum)
   beats.map(beat => {
-    number = groups.closest(beat.spectrum, spectra)
+    number = groups.closest(beat.spectrum, stored)
     gain = gain_for(beat.level / beats[sources[number]].level)
     Cue { start: beat.span.start, example: u8(number), gain }
   })

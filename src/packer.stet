@@ -77,7 +77,7 @@ pub fn pack(recording: Recording, starts: [Samples], marked: [Span], settings: S
   budget = settings.memory - image.frame_size - least.score - least.passages
   sources = choose_sources(measured, candidates, cutter, budget)
   examples = cut_examples(recording, measured, sources, cutter)
-  score = beats.score(measured, sources)
+  score = beats.score(measured, sources, beats.stored_spectra(examples, recording.rate))
 
   // The score takes just the bytes that were planned for it.
   prove score.map(cue => Int(cue.start)) == starts

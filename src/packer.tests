@@ -138,8 +138,6 @@ test "a recording that's marked throughout is played as it is" {
     == engine().recording().samples.map(sample => mulaw.expand(mulaw.compress(sample)))
 }
 
-// The proof is about the spectra that `score` is given. This checks that they're the stored
-// sounds'.
 test "no stored example is closer to a beat than the one that it plays" {
   samples = engine().recording().samples
   contents = packed(engine(), each(4500, 6500, 11_000))
