@@ -269,3 +269,11 @@ test "in a quiet recording, each beat plays the example that's closest as it's s
     expect stored.find_min_by(example => spectrum.distance(heard, example)) == Int(cue.example)
   }
 }
+
+test "a marked squeal that's too high for the bank's rate is still heard" {
+  var track = Track(44_100, 4410)
+  track.add_tone(0, 4410, 7000.0, 10_000.0)
+  marked = [Span { start: 0, end: 4410 }]
+  contents = pack(track.recording(), [], marked, Settings { memory: 5000, bank_rate: 11_025 })
+  expect (loudness(played(contents)) - loudness(track.recording().samples)).abs() < 3.0
+}
