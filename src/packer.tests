@@ -277,3 +277,21 @@ test "a marked squeal that's too high for the bank's rate is still heard" {
   contents = pack(track.recording(), [], marked, Settings { memory: 5000, bank_rate: 11_025 })
   expect (loudness(played(contents)) - loudness(track.recording().samples)).abs() < 3.0
 }
+
+// The filter may take 3 dB, and the mixer's straight lines almost 5 dB more.
+test "a marked tone keeps its sound, whatever its pitch and the bank's rate" {
+  (rate, bank_rate) = each((44_100, 11_025), (48_000, 4000), (96_000, 11_025))
+  for hertz in 250..=20_000 by 250 {
+    var track = Track(rate, 2000)
+    track.add_tone(0, 2000, F64(hertz), 10_000.0)
+    marked = [Span { start: 200, end: 1800 }]
+    contents = pack(track.recording(), [], marked, Settings { memory: 2000, bank_rate })
+    (original, rebuilt) =
+      (copy track.recording().samples[200..1800], copy played(contents)[200..1800])
+    expect (loudness(rebuilt) - loudness(original)).abs() < 8.0
+
+    // Any other sound would add to this difference.
+    difference = List.filled_by(1600, at => original[at] - rebuilt[at])
+    expect loudness(difference) < loudness(original) - 3.0
+  }
+}
