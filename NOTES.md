@@ -17,7 +17,7 @@
 
 ## Other rules
 - A recording's sample rate has to be from 1,000 to 1,000,000 Hz. It's cut to 16 bits, and floats beyond full scale are clipped. A WAV file that's shorter than its header says is refused. So is one with anything after its samples but whole chunks, an ID3 or APE tag, or zeros, since that may be more of the recording.
-- The bank's rate is the recording's, divided by the largest whole number that keeps it at or above `--bank-rate`. That goes for passages too.
+- The bank's rate is the recording's, divided by the largest whole number that keeps it at or above `--bank-rate`. A passage that would lose over half of its power at that rate gets the largest divisor that keeps half.
 - Any sudden rise counts as a beat, even a clank or the start of a whistle. Of two rises within about 30 ms, only the larger counts, and a much larger one can hide another that's under 50 ms away. One in the recording's last 20 ms may be missed.
 - An example lasts until the next beat or marked passage, and for 400 ms at most. Steady background sound isn't kept between beats.
 - "Closest" is the least squared difference between spectra of 16 bands in 6 slices of time, whatever the loudness. The beat is taken as it was recorded, at the bank's rate, and the example as it's stored, after companding. The earlier example wins a tie.

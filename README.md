@@ -13,7 +13,7 @@ Reduces a long locomotive recording to a small bank of real exhaust beats and a 
 | Option | What it sets | Default |
 |-|-|-|
 | `pack --memory SIZE` | The chip's memory. What the score and the passages leave is filled with examples. | 64K |
-| `pack --mark FROM-TO` | A whistle or other passage that keeps its own sound, in seconds. It can be repeated. | none |
+| `pack --mark FROM-TO` | A whistle or other passage that keeps its own sound, in seconds. It can be repeated. One that's too high for the bank's rate is stored at a higher rate, and takes more memory. | none |
 | `pack --bank-rate HZ` | The lowest sample rate to store sounds at. Higher is brighter, with room for fewer. | 11025 |
 | `pack`, `beats --rise DB` | How much louder the sound gets at a beat. Lower it if beats are missed, and raise it if clanks are taken for beats. | 4 |
 | `play --speed PERCENT` | The wheel speed, from 1 to 10000. | 100 |
@@ -33,7 +33,7 @@ Each of these is about a command that runs to its end, and is followed by where 
 - **The file holds what was packed.** Every chip reads back from its image unchanged. The image that `pack` saves was made from the recording and the options that you gave. Reading the WAV file and the options' text is only tested.
 - **Starts are exact.** The saved score has each detected beat on its own sample, and no others. The mixer starts it on that sample at speed 100, and at the scaled time at another speed. The detected starts are in order and inside the recording. That they're the real beats, with none missed, is only tested.
 - **Each beat uses its closest example.** Each example is cut from a detected beat, lasts 400 ms at most, and has no marked part unless a mark overlaps the first 40 ms of every beat. No example, as it's stored, has a spectrum closer to a beat's than the one that its cue names. A beat's spectrum is taken of its own samples alone, at the bank's rate. The filter that thins those samples, turning them into codes, and working out a spectrum are only tested.
-- **A whistle keeps its own sound.** The saved passages hold every marked sample and no others, and each is cut from its own place in the recording. The mixer gives a passage back as it's stored, with no beat, fade or gain. Only another passage can overlap it, and only above speed 100. As with an example, filtering and coding its samples is only tested.
+- **A whistle keeps its own sound.** The saved passages hold every marked sample and no others, and each is cut from its own place in the recording. The mixer gives a passage back as it's stored, with no beat, fade or gain. Only another passage can overlap it, and only above speed 100. Filtering and coding its samples, and choosing a rate that keeps at least half of its power, are only tested.
 - **The speed doesn't change the pitch.** `play` mixes the image that you name, at the speed that you ask for, and each sample is just what the schedule gives (`output_at` in src/mixer.stet). A beat that sounds alone has the same samples at every speed, until it fades. The table of gains, the WAV header's bytes, and joining the mixer's blocks into the file are only tested.
 - **No file is replaced unchecked.** No command changes a file except by saving its output, after the check of that path has let it go. That the check tells chuff's own files from a recording is only tested. A file that's put there after the check isn't noticed.
 - **Bad files.** No WAV file or chip image can crash its reader, short of running out of RAM. No image is accepted unless its checksum matches. That damage is noticed is only tested, with every flipped bit and every cut of a small image.

@@ -1,5 +1,4 @@
 // Measures each beat of a recording, and writes the score that plays them with a few examples.
-import math
 import parallel
 import ./audio { Rate, Recording, Samples }
 import ./chip { Cue, Sound }
@@ -89,11 +88,7 @@ fn limit_covered_levels(edit beats: [Beat]) {
   }
 }
 
-fn level_of(sound: [F32]) -> F32 {
-  offset = math.sum(sound) / F32(sound.size)
-  power = sound.sum(value => (value - offset) * (value - offset)) / F32(sound.size)
-  max(power.sqrt(), 1.0)
-}
+fn level_of(sound: [F32]) -> F32 { max(sampler.power_of(sound).sqrt(), 1.0) }
 
 // Returns the spectra of the sounds as the chip holds them, with the noise that companding adds.
 pub fn stored_spectra(sounds: [Sound], rate: Rate) -> List<Spectrum> {

@@ -41,7 +41,9 @@ pub fn pack(recording: Recording, starts: [Samples], marked: [Span], settings: S
 
   claim if succeeds {
     cutter = Sampler(recording.rate, settings.bank_rate)
-    every i, passage in result.passages { sound_at(recording, marked[i], cutter) == passage.sound }
+    every i, passage in result.passages {
+      passage_at(recording, marked[i], cutter) == passage.sound
+    }
   }
 
   // Each example is the sound of a real beat.
@@ -84,9 +86,9 @@ pub fn pack(recording: Recording, starts: [Samples], marked: [Span], settings: S
   Chip { rate: recording.rate, length: recording.samples.size, examples, passages, score }
 }
 
-// The sound of one place in the recording. It's optional so that a claim can ask about any place.
-fn sound_at(recording: Recording, span: Span, cutter: Sampler) -> Sound? {
-  cutter.sound(recording.samples, span)
+// The sound of a marked place. It's optional so that a claim can ask about any place.
+fn passage_at(recording: Recording, span: Span, cutter: Sampler) -> Sound? {
+  cutter.fit_for(recording.samples, span).sound(recording.samples, span)
 }
 
 // The same for a beat, whose sound comes from its own samples alone.
@@ -122,9 +124,12 @@ fn cut_passages(recording: Recording, marked: [Span], cutter: Sampler) -> List<P
     passage.start == marked[i].start and passage.end() == marked[i].end
   }
 
-  claim every i, passage in result { sound_at(recording, marked[i], cutter) == passage.sound }
+  claim every i, passage in result { passage_at(recording, marked[i], cutter) == passage.sound }
 
-  marked.map(span => Passage { start: span.start, sound: cutter.sound(recording.samples, span) })
+  marked.map(span => Passage {
+    start: span.start,
+    sound: cutter.fit_for(recording.samples, span).sound(recording.samples, span),
+  })
 }
 
 fn cut_examples(

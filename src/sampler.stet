@@ -31,7 +31,12 @@ pub fn Sampler.new(rate: Rate, bank_rate: BankRate) -> Sampler {
   claim result.stride == 1 or result.stride * bank_rate <= rate
   claim (result.stride + 1) * bank_rate > rate
 
-  stride = max(rate / bank_rate, 1)
+  with_stride(max(rate / bank_rate, 1))
+}
+
+fn with_stride(stride: Stride) -> Sampler {
+  claim result.stride == stride
+
   if stride == 1 { return Sampler { stride, taps: [1.0] } }
 
   // A sinc in a Hann window. It's symmetric, so it doesn't delay the sound.
@@ -44,6 +49,26 @@ pub fn Sampler.new(rate: Rate, bank_rate: BankRate) -> Sampler {
 
   total = math.sum(taps)
   Sampler { stride, taps: taps.map(tap => F32(tap / total)) }
+}
+
+// Returns a sampler that keeps at least half of the span's power. That's this one, unless the sound
+// is too high for it.
+pub fn Sampler.fit_for(self, samples: [i16], span: Span) -> Sampler {
+  claim result.stride <= @stride
+
+  whole = power_of(samples[span.start..span.end].map(sample => F32(sample)))
+  for stride in reverse 2..=@stride {
+    finer = with_stride(stride)
+    if power_of(finer.thin(samples, span)) >= whole / 2.0 { return finer }
+  }
+
+  with_stride(1)
+}
+
+// The mean square of a sound, without any steady offset.
+pub fn power_of(sound: [F32]) -> F32 {
+  offset = math.sum(sound) / F32(sound.size)
+  F32(sound.sum(value => F64(value - offset).powi(2)) / F64(sound.size))
 }
 
 // Returns the span's first sample and each stride after it, without the frequencies that are too

@@ -45,3 +45,12 @@ test "a steady offset stays steady, right to both ends" {
   thinned = Sampler(44_100, 11_025).thin_alone(List.filled(each(1, 5, 100), i16(9000)))
   expect thinned.all(value => value.round() == 9000.0)
 }
+
+test "a passage gets just enough samples to keep half of its power" {
+  (hertz, peak, stride) = each((8000.0, 9000.0, 4), (8000.0, 11_000.0, 2), (5500.0, 15_000.0, 3))
+  var track = Track(44_100, 2000)
+  track.add_tone(0, 2000, 900.0, 10_000.0)
+  track.add_tone(0, 2000, hertz, peak)
+  samples = track.recording().samples.map(sample => sample / 10 + 9000)
+  expect Sampler(44_100, 11_025).fit_for(samples, Span { start: 0, end: 2000 }).stride == stride
+}
