@@ -39,6 +39,13 @@ pub fn measure(
       or (beat.span.end < end and any passage in passages { passage.start == beat.span.end })
   }
 
+  // A beat is covered just if a passage overlaps its first 40 ms.
+  claim every beat in result {
+    attack_end = min(beat.span.start + recording.rate / 25, beat.span.end)
+    beat.is_covered
+      == any passage in passages { passage.start < attack_end and beat.span.start < passage.end }
+  }
+
   // No part of a clear beat is marked.
   claim every beat in result {
     beat.is_covered or every passage in passages {

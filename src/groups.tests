@@ -53,6 +53,19 @@ test "the examples fit, and each is the closest to some beat" (
   for number, example in examples { expect closest(example, examples) == number }
 }
 
+test "room that's freed by moving to a smaller example is used" {
+  var rng = random.new(1)
+  for _ in 0..200 {
+    xs = List.filled_by(12, _ => u8(rng.below(256)))
+    sizes = List.filled_by(12, _ => Size(1 + rng.below(20)))
+    chosen = choose(xs.map(point), sizes, 30, 256)
+    spare = 30 - chosen.sum(at => sizes[at])
+    for at, size in sizes {
+      expect size > spare or chosen.any(kept => xs[kept] == xs[at])
+    }
+  }
+}
+
 test "the first of two equally close examples wins" {
   expect closest(point(5), [point(9), point(6), point(4)]) == 1
 }

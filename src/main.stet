@@ -210,6 +210,10 @@ fn list_beats(file: cli.File, options: BeatsOptions) {
 }
 
 fn pack(file: cli.File, options: PackOptions) {
+  // The claims about `io.save` cover every image, since there's no other way to finish.
+  claim if succeeds { io.save returned _ }
+  claim io.save_or_print never called
+
   recording = read_recording(file)
   refuse_to_overwrite(file, options.out)
   (rate, length) = (recording.rate, recording.samples.size)

@@ -79,6 +79,11 @@ pub fn schedule(contents: Chip, speed: Speed) -> Schedule {
       and every i, cue in contents.score { result.beats[i].start == cue.start }
   }
 
+  // The output lasts as long as the wheels take, or until a passage ends if that's later.
+  claim result.length >= (contents.length * 100).ceil_div(speed)
+  claim result.length == (contents.length * 100).ceil_div(speed)
+    or any voice in result.passages { voice.end == result.length }
+
   // Every passage is played to its end, with its own sound, neither faded nor scaled.
   claim result.passages.size == contents.passages.size
   claim every i, passage in contents.passages {
