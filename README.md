@@ -18,11 +18,11 @@ Reduces a long locomotive recording to a small bank of real exhaust beats and a 
 | `pack`, `beats --rise DB` | How much louder the sound gets at a beat. Lower it if beats are missed, and raise it if clanks are taken for beats. | 4 |
 | `play --speed PERCENT` | The wheel speed, from 1 to 10000. | 100 |
 
-A recording is a PCM or float WAV file, and is mixed down to mono. A beat takes about 4 bytes of score, and a second of stored sound about 11 KB. Packing an hour at 44,100 Hz takes a second or two, and twice the file's size in RAM.
+A recording is a PCM or float WAV file, and is mixed down to mono. A beat takes about 4 bytes of score, and a second of stored sound about 11 KB. Packing an hour at 44,100 Hz takes a second or two, and twice a 16-bit file's size in RAM.
 
 `-o` only replaces an empty file, a chip image, or a WAV file that `play` wrote. Any other file might be a recording, so it's refused.
 
-The exit code is 1 if the job can't be done (too little memory, no beats, or too long for a WAV file), 2 for a bad option or input, and 3 if the output can't be written.
+The exit code is 1 if the job can't be done (too little memory, no beats, or too long for a WAV file), 2 for a bad option or input, and 3 if the output can't be written. `pack` saves the image before it prints its summary, so that stays even if printing fails. A closed pipe, as with `| head`, ends a command quietly with 141.
 
 For someone building the chip, the top of src/image.stet gives its memory layout, and `plain_mix` in src/mixer.tests is the mixer in its shortest form.
 
@@ -31,11 +31,11 @@ Each of these is about a command that runs to its end, and is followed by where 
 
 - **It fits.** An image that `pack` saves is never larger than `--memory`. That `pack` only refuses a memory that's too small is only tested.
 - **The file holds what was packed.** Every chip reads back from its image unchanged. The image that `pack` saves was made from the recording and the options that you gave. Reading the WAV file and the options' text is only tested.
-- **Starts are exact.** The saved score has each detected beat on its own sample, and no others. The mixer starts it on that sample at speed 100, and at the scaled time at another speed. The detected starts are in order and inside the recording. That they're the real beats, with none missed, is only tested.
+- **Starts are exact.** The saved score has each detected beat on its own sample, and no others. The mixer starts it on that sample at speed 100, and at the scaled time at another speed, though it isn't heard while a passage sounds. The detected starts are in order and inside the recording. That they're the real beats, with none missed, is only tested.
 - **Each beat uses its closest example.** Each example is cut from a detected beat, lasts 400 ms at most, and has no marked part unless a mark overlaps the first 40 ms of every beat. No example, as it's stored, has a spectrum closer to a beat's than the one that its cue names. A beat's spectrum is taken of its own samples alone, at the bank's rate. The filter that thins those samples, turning them into codes, and working out a spectrum are only tested.
 - **A whistle keeps its own sound.** The saved passages hold every marked sample and no others, and each is cut from its own place in the recording. The mixer gives a passage back as it's stored, with no beat, fade or gain. Only another passage can overlap it, and only above speed 100. Filtering and coding its samples, and choosing a rate that keeps at least half of its power, are only tested.
 - **The speed doesn't change the pitch.** `play` mixes the image that you name, at the speed that you ask for, and each sample is just what the schedule gives (`output_at` in src/mixer.stet). A beat that sounds alone has the same samples at every speed, until it fades. The table of gains, the WAV header's bytes, and joining the mixer's blocks into the file are only tested.
-- **No file is replaced unchecked.** No command changes a file except by saving its output, after the check of that path has let it go. That the check tells chuff's own files from a recording is only tested. A file that's put there after the check isn't noticed.
+- **No file is replaced unchecked.** No command changes a file except by saving its output, after the check of that path has let it go. The check never passes a block device, or takes a text file for an image. That it tells chuff's own files from a recording is only tested. A file that's put there after the check isn't noticed.
 - **Bad files.** No WAV file or chip image can crash its reader, short of running out of RAM. No image is accepted unless its checksum matches. That damage is noticed is only tested, with every flipped bit and every cut of a small image.
 - **Companding** changes a sample by at most a thirty-second of its size, plus 8 in 32,768. That its codes are those of G.711 is only tested.
 
