@@ -20,6 +20,11 @@ Reduces a long locomotive recording to a small bank of real exhaust beats and a 
 
 A recording is a PCM or float WAV file, and is mixed down to mono. A beat takes about 4 bytes of score, and a second of stored sound about 11 KB. Packing an hour at 44,100 Hz takes a second or two, and twice a 16-bit file's size in RAM.
 
+Three things to watch for:
+- A quiet squeal needs a higher `--bank-rate`. A high sound is lost if it's quieter than the rest of its passage.
+- Hum and steady offsets are kept in an example, and grow with a beat's gain. A beat 40 times as loud as its example turns an offset of 600 into a thump of 23,000.
+- Beats can be missed from about 24 a second, or sooner if they have long tails.
+
 `-o` only replaces an empty file, a chip image, or a WAV file that `play` wrote. Any other file might be a recording, so it's refused.
 
 The exit code is 1 if the job can't be done (too little memory, no beats, or too long for a WAV file), 2 for a bad option or input, and 3 if the output can't be written. `pack` saves the image before it prints its summary, so that stays even if printing fails. A closed pipe, as with `| head`, ends a command quietly with 141.
