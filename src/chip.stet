@@ -31,10 +31,21 @@ pub data Chip {
   examples: List<Sound>,
   passages: List<Passage>,
   score: List<Cue>,
+  background: Sound? = none,
 }
   where examples.size <= max_examples
     and passages_fit(passages, length)
     and cues_fit(score, examples.size, length)
+    and background_fits(background, rate, length)
+
+// How many samples the background's repeats overlap by.
+pub fn background_overlap(rate: Rate) -> Samples { audio.samples_in(20, rate) }
+
+// Whether any background has room for an overlap at each end, and is no longer than the recording.
+pub fn background_fits(background: Sound?, rate: Rate, length: Samples) -> Bool {
+  sound = background else return true
+  2 * background_overlap(rate) <= sound.length <= length
+}
 
 // Whether the passages are in order, apart, and inside the recording.
 pub fn passages_fit(passages: [Passage], length: Samples) -> Bool {

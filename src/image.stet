@@ -7,6 +7,7 @@
 //   each passage  its start (u32), and a sound
 //   each cue      the time since the last cue or the beginning (LEB128), its example (u8) and its
 //                 gain (u8)
+//   background    a sound, or no bytes if there's none
 //   checksum      the CRC-32 of all of the above (u32)
 //
 // A sound is its length (u32), its stride (u8), and a mu-law code for each stride that it begins.
@@ -27,12 +28,17 @@ pub const frame_size = 27
 pub fn example_size(length: Samples, stride: Stride) -> Size { 5 + length.ceil_div(stride) }
 pub fn passage_size(sound: Sound) -> Size { 9 + sound.codes.size }
 
+pub fn background_size(background: Sound?) -> Size {
+  if background is some(sound) { 5 + sound.codes.size } else { 0 }
+}
+
 // How many bytes the image of a chip has.
 pub spec fn size_of(contents: Chip) -> Int {
   frame_size
     + contents.examples.sum(sound => 5 + sound.codes.size)
     + contents.passages.sum(passage => 9 + passage.sound.codes.size)
     + size_of_cues(contents.score.map(cue => Int(cue.start)), contents.score.size)
+    + background_bytes(contents.background).size
 }
 
 // How many bytes the first `count` cues with these starts have.
@@ -77,6 +83,7 @@ spec fn chip_bytes(contents: Chip) -> List<u8> {
     + contents.examples.flat_map(sound_bytes)
     + contents.passages.flat_map(passage_bytes)
     + cues_bytes(contents.score, 0)
+    + background_bytes(contents.background)
 }
 
 // The part of the header that follows the version.
@@ -94,6 +101,10 @@ spec fn sound_bytes(sound: Sound) -> List<u8> {
 
 spec fn passage_bytes(passage: Passage) -> List<u8> {
   le32_bytes(passage.start) + sound_bytes(passage.sound)
+}
+
+spec fn background_bytes(background: Sound?) -> List<u8> {
+  if background is some(sound) { sound_bytes(sound) } else { [] }
 }
 
 // The bytes of the cues from this one on.
@@ -126,6 +137,7 @@ pub fn encode(contents: Chip) -> List<u8> {
   put_examples(edit out, contents.examples)
   put_passages(edit out, contents.passages)
   put_score(edit out, contents.score)
+  if contents.background is some(sound) { put_sound(edit out, sound) }
   out.put_le32(crc.crc32(0, out))
   out
 }
@@ -211,14 +223,16 @@ fn read_chip(bytes: [u8]) -> Chip {
   examples = read_examples(edit input, example_count)
   passages = read_passages(edit input, passage_count)
   score = read_score(edit input, cue_count)
+  background: Sound? = if input.is_at_end() { none } else { read_sound(edit input) }
   if not input.is_at_end()
       or examples.size > chip.max_examples
       or not chip.passages_fit(passages, length)
-      or not chip.cues_fit(score, examples.size, length) {
+      or not chip.cues_fit(score, examples.size, length)
+      or not chip.background_fits(background, rate, length) {
     fail Problem.malformed
   }
 
-  Chip { rate, length, examples, passages, score }
+  Chip { rate, length, examples, passages, score, background }
 }
 
 type Header { rate: Rate, length: Samples, example_count: u16, passage_count: u32, cue_count: u32 }
@@ -310,25 +324,25 @@ fn read_sound(edit input: Cursor) -> Sound {
   Sound { length, stride, codes: input.bytes(length.ceil_div(stride)) }
 }
 
-spec fn is_whole_score(bytes: [u8], score: [Cue], count: Int) -> Bool {
+spec fn begins_with_score(bytes: [u8], score: [Cue], count: Int) -> Bool {
   score.size == count
-    and bytes == cues_bytes(score, 0)
+    and bytes.starts_with(cues_bytes(score, 0))
     and every i in 1..score.size { score[i - 1].start < score[i].start }
 }
 
 fn read_score(edit input: Cursor, count: u32) -> List<Cue> {
   claim every saved: List<Cue> {
-    if is_whole_score(old input.rest, saved, count) {
-      succeeds and result == saved and input.rest.is_empty()
+    if begins_with_score(old input.rest, saved, count) {
+      succeeds and result == saved and old input.rest == cues_bytes(saved, 0) + input.rest
     }
   }
 
   var score = List<Cue>(), start: Samples = 0
   for i in 0..Int(count) {
     invariant every saved: List<Cue> {
-      if is_whole_score(old input.rest, saved, count) {
+      if begins_with_score(old input.rest, saved, count) {
         score == saved[..i]
-          and input.rest == cues_bytes(saved, i)
+          and input.rest == cues_bytes(saved, i) + (old input.rest)[cues_bytes(saved, 0).size..]
           and start == if i == 0 { 0 } else { saved[i - 1].start }
       }
     }

@@ -24,6 +24,30 @@ fn small_body() -> List<u8> {
 
 test "the format, worked by hand" { expect encode(small_chip()) == with_checksum(small_body()) }
 
+fn hiss(length: Samples) -> Sound {
+  Sound { length, stride: 100, codes: List.filled(length.ceil_div(100), u8(77)) }
+}
+
+test "a background follows the cues" {
+  expect encode(Chip { ..small_chip(), background: hiss(400) })
+    == with_checksum(small_body() + [0x90, 1, 0, 0, 100, 77, 77, 77, 77])
+}
+
+fn image_ending_in(sounds: [Sound]) -> List<u8> {
+  var body = small_body()
+  for sound in sounds { put_sound(edit body, sound) }
+  with_checksum(body)
+}
+
+test "there's one background at most, which can overlap itself and is inside the recording" {
+  for length in [320, 1000] {
+    expect decode(image_ending_in([hiss(length)])).background == hiss(length)
+  }
+
+  expect decode(image_ending_in([hiss(each(1, 160, 319, 1001))])) fails :malformed
+  expect decode(image_ending_in([hiss(400), hiss(400)])) fails :malformed
+}
+
 test "reads back what it wrote" (sketch: Sketch, spread: u16) {
   contents = sketch.chip(spread)
   expect decode(encode(contents)) == contents
@@ -36,6 +60,7 @@ test "the parts' sizes add up to the image's" (sketch: Sketch, spread: u16) {
       + contents.examples.sum(sound => example_size(sound.length, sound.stride))
       + contents.passages.sum(passage => passage_size(passage.sound))
       + score_size(contents.score.map(cue => cue.start))
+      + background_size(contents.background)
 }
 
 test "a gap's size is right at each edge" {
@@ -49,7 +74,7 @@ test "a gap's size is right at each edge" {
 }
 
 test "a flipped bit or a missing end is always noticed" {
-  bytes = encode(small_chip())
+  bytes = encode(each(small_chip(), Chip { ..small_chip(), background: hiss(400) }))
   for at in 0..bytes.size {
     expect decode(bytes[..at]) fails _
     for bit in 0..8 {

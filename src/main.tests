@@ -350,3 +350,11 @@ test "a beat has to rise by 4 dB, unless --rise is given" with scenarios {
       == listed.map(line => copy line.cut('\t').0)
   })
 }
+
+test "the summary ends with the background" with scenarios {
+  background = Sound { length: 50, stride: 25, codes: [0xfd, 0xfd] }
+  with_tool(() => {
+    write_file("b.chip", image.encode(Chip { ..small_chip(), background }))
+    expect run_command("show b.chip").stdout.lines().last() == "background: 0.050 s, 7 bytes"
+  })
+}

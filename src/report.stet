@@ -36,6 +36,11 @@ pub fn summary(contents: Chip, image_size: Size) -> Text {
     text.add("from {seconds(passage.start, rate)} s\n")
   }
 
+  if contents.background is some(sound) {
+    size = image.background_size(contents.background)
+    text.add("background: {seconds(sound.length, rate)} s, {size} bytes\n")
+  }
+
   text
 }
 

@@ -9,12 +9,18 @@ pub data Sketch {
   passages: List<(u8, SoundSketch)>,  // each with the gap before it
   cues: List<CueSketch>,
   tail: u8,
+  background: SoundSketch?,
 }
 
 fn SoundSketch.sound(self) -> Sound {
   stride = Int(@stride) % 6 + 1
   codes = [@first] + @rest
   Sound { length: codes.size * stride - Int(@short_by) % stride, stride, codes }
+}
+
+// A background has to be long enough to overlap itself.
+fn SoundSketch.background(self) -> Sound {
+  SoundSketch { ..self, rest: @rest + List.filled_by(39, i => u8.wrap(@first + 37 * i)) }.sound()
 }
 
 // The gaps between the cues are multiplied by `spread`.
@@ -34,5 +40,7 @@ pub fn Sketch.chip(self, spread: Int = 1) -> Chip {
     next = start + 1
   }
 
-  Chip { rate: 1000, length: max(end, next) + @tail, examples, passages, score }
+  background = @background.map(sketch => sketch.background())
+  length = max(max(end, next), background?.length else 0) + @tail
+  Chip { rate: 1000, length, examples, passages, score, background }
 }
