@@ -2,7 +2,8 @@
 //
 // A sound is always played one sample per sample, so the wheel speed only moves its start. A beat
 // fades out as its example ends, or once the next beat has begun. While a passage sounds the beats
-// are silent, since it has the ones that were recorded with it.
+// are silent, since it has the ones that were recorded with it. The background repeats under the
+// beats, and is silent when they are.
 import ./audio { Samples }
 import ./chip { Chip, Sound }
 import ./mulaw
@@ -127,12 +128,13 @@ pub fn schedule(contents: Chip, speed: Speed) -> Schedule {
   Schedule { length, beats, passages }
 }
 
-// The output's sample at a time. It's the sum of the passages if any sounds, or else of the beats.
+// The output's sample at a time. It's the sum of the passages if any sounds, or else of the beats
+// and the background.
 pub spec fn output_at(contents: Chip, plan: Schedule, at: Int) -> Int {
   total = if plan.passages.any(voice => voice.sounds_at(at)) {
     sum_at(plan.passages, contents.passages.map(passage => passage.sound), at)
   } else {
-    sum_at(plan.beats, contents.examples, at)
+    sum_at(plan.beats, contents.examples, at) + background_at(contents, at)
   }
 
   total.clamp(-32_768, 32_767)
@@ -150,6 +152,17 @@ spec fn Voice.share_at(self, sounds: [Sound], at: Int) -> Int {
   if not @sounds_at(at) { return 0 }
   loud = with_gain(sample_of(sound, at - @start), @gain)
   if at < @end - @fade { loud } else { loud * (@end - at) / @fade }
+}
+
+// Each repeat of the background begins 20 ms before the last one ends, and fades in as that fades
+// out. It depends on the time alone, so no speed or passage can move it.
+spec fn background_at(contents: Chip, at: Int) -> Int {
+  sound = contents.background else return 0
+  overlap = contents.rate / 50
+  period = sound.length - overlap
+  age = at % period
+  if at < period or age >= overlap { return sample_of(sound, age) }
+  (sample_of(sound, age) * age + sample_of(sound, period + age) * (overlap - age)) / overlap
 }
 
 spec fn with_gain(sample: Int, gain: u8) -> Int { (sample * factor_of(gain)) >> factor_bits }
@@ -193,8 +206,8 @@ pub proof fn passage_keeps_its_sound(contents: Chip, speed: Speed, number: Size,
   }
 }
 
-// A beat that sounds by itself comes out as its example at its gain, from its scaled start until it
-// fades. Those samples don't depend on the speed, so neither does the pitch.
+// A beat that sounds by itself comes out as its example at its gain, over the background, from its
+// scaled start until it fades. Those samples don't depend on the speed, so neither does the pitch.
 pub proof fn beat_keeps_its_pitch(contents: Chip, speed: Speed, number: Size, age: Size) {
   require number < contents.score.size
 
@@ -204,9 +217,8 @@ pub proof fn beat_keeps_its_pitch(contents: Chip, speed: Speed, number: Size, ag
     is_fading = at >= plan.beats[number].end - plan.beats[number].fade
     is_covered = plan.passages.any(voice => voice.sounds_at(at))
     if is_alone(plan.beats, number, at) and not is_fading and not is_covered {
-      output_at(contents, plan, at)
-        == with_gain(sample_of(contents.examples[cue.example], age), cue.gain)
-          .clamp(-32_768, 32_767)
+      own = with_gain(sample_of(contents.examples[cue.example], age), cue.gain)
+      output_at(contents, plan, at) == (own + background_at(contents, at)).clamp(-32_768, 32_767)
     }
   } by {
     if schedule(contents, speed) returns plan {
@@ -257,6 +269,7 @@ pub fn play<E>(contents: Chip, plan: Schedule, emit: fn([i16]) fails E) {
   spec passage_sounds = contents.passages.map(passage => passage.sound)
   examples = contents.examples.map(expand)
   passages = contents.passages.map(passage => expand(passage.sound))
+  background = contents.background.map(expand)
   var sums = List.filled(block_size, 0), output = List.filled(block_size, i16(0))
   var first_beat: Size = 0, first_passage: Size = 0
   for number in 0..plan.length.ceil_div(block_size) {
@@ -268,7 +281,12 @@ pub fn play<E>(contents: Chip, plan: Schedule, emit: fn([i16]) fails E) {
 
     from = number * block_size
     to = min(from + block_size, plan.length)
-    sums.fill(0)
+    if background is some(wave) {
+      fill_with_background(edit sums, from, contents, wave)
+    } else {
+      sums.fill(0)
+    }
+
     beats = voices_within(plan.beats, edit first_beat, from, to)
     add_voices(edit sums, from, beats, examples, proof_only(contents.examples))
 
@@ -323,6 +341,24 @@ proof fn only_these_sound(
   claim sum_at(voices, sounds, at) == sum_at(some_voices, sounds, at)
   claim voices.any(voice => voice.sounds_at(at)) == some_voices.any(voice => voice.sounds_at(at))
   claim voices.any(voice => voice.sounds_at(at)) or sum_at(voices, sounds, at) == 0
+}
+
+// Sets a block that begins at `from` to the chip's background, which has been expanded to `wave`.
+fn fill_with_background(edit sums: [Int], from: Time, contents: Chip, wave: [i16]) {
+  proved require contents.background is some(sound) and is_wave_of(wave, sound)
+
+  claim every i, sum in sums { sum == background_at(contents, from + i) }
+
+  overlap = chip.background_overlap(contents.rate)
+  period = wave.size - overlap
+  for i, edit sum in sums {
+    age = (from + i) % period
+    sum = if from + i >= period and age < overlap {
+      (Int(wave[age]) * age + Int(wave[period + age]) * (overlap - age)) / overlap
+    } else {
+      wave[age]
+    }
+  }
 }
 
 // Silences a block that begins at `from`, wherever one of the voices sounds.

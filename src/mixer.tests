@@ -13,6 +13,24 @@ fn plain_sound_at(sound: Sound, age: Int) -> Int {
   here + (next - here) * (age % sound.stride) / sound.stride
 }
 
+// Lays the background's repeats over each other, each with its own fades.
+fn plain_background(contents: Chip, length: Size) -> List<Int> {
+  var sums = List.filled(length, 0)
+  sound = contents.background else return sums
+  fade = contents.rate / 50
+  var start = 0
+  while start < length {
+    for age in 0..min(sound.length, length - start) {
+      weight = min(if start == 0 { fade } else { min(age, fade) }, sound.length - age)
+      sums[start + age] += plain_sound_at(sound, age) * weight
+    }
+
+    start += sound.length - fade
+  }
+
+  sums.map(sum => sum / fade)
+}
+
 // Works out the output with no schedule, blocks or table of gains.
 fn plain_mix(contents: Chip, speed: Int) -> List<i16> {
   var length = (contents.length * 100).ceil_div(speed)
@@ -45,9 +63,12 @@ fn plain_mix(contents: Chip, speed: Int) -> List<i16> {
     }
   }
 
+  background = plain_background(contents, length)
   List.filled_by(
     length,
-    at => i16((passages.get(at) else beats.get(at) else 0).clamp(-32_768, 32_767)),
+    at => i16(
+      (passages.get(at) else (background[at] + (beats.get(at) else 0))).clamp(-32_768, 32_767)
+    ),
   )
 }
 
@@ -81,7 +102,8 @@ fn engine() -> Chip {
 
 test "matches a plain mixer across blocks" {
   speed = each(49, 100, 101, 333, 10_000)
-  expect played(engine(), speed) == plain_mix(engine(), speed)
+  contents = each(engine(), Chip { ..engine(), background: ramp(1001) })
+  expect played(contents, speed) == plain_mix(contents, speed)
 }
 
 test "a beat starts on its sample, with the same waveform at any speed" {
@@ -106,4 +128,31 @@ test "the output is as long as the wheels take, or until the last passage ends" 
 test "the longer the silence after a beat, the more gently it fades" {
   fades = [100, 1400, 1800].map(speed => schedule(engine(), speed).beats[0].fade)
   expect fades == [450, 242, 160]
+}
+
+fn simmering(codes: [u8]) -> Chip {
+  Chip { ..engine(), score: [], background: Sound { length: codes.size, stride: 1, codes } }
+}
+
+test "a steady background keeps its loudness through the joins" {
+  output = played(simmering(List.filled(800, u8(0x9f))))
+  expect output[..32_000].all(sample => sample == mulaw.expand(0x9f))
+}
+
+test "a join doesn't click, even from the lowest sample to the highest" {
+  output = played(simmering(List.filled(400, u8(0x80)) + List.filled(400, u8(0))))
+  for join in [640, 1280, 16_000] {
+    expect output[join] == -32_124 and output[join + 160] == 32_124
+    for at in join..join + 200 { expect 0 <= Int(output[at]) - output[at - 1] <= 402 }
+  }
+}
+
+test "the background keeps its pitch at any speed, and runs on silently under a passage" {
+  (speed, start) = each((100, 32_000), (50, 64_000), (125, 25_600))
+  contents = simmering(ramp(1001).codes)
+  output = played(contents, speed)
+  alone = played(Chip { ..contents, length: 70_000, passages: [] })
+  expect output[..start] == alone[..start]
+  expect output[start..][..3000] == expand(ramp(3000))
+  expect output[start + 3000..][..200] == alone[start + 3000..][..200]
 }
