@@ -27,10 +27,11 @@ claim before io.save(path, bytes, _) {
   any cli.read<Command>(_, _, _, _, _) returned command {
     command is :pack(file, options)
       and path == options.out.path()
-      and any packer.pack(recording, starts, marked, limits) returned contents {
+      and any packer.pack(recording, starts, marked, limits, steady) returned contents {
         image.decode(bytes) == contents
           and starts == onsets.find(recording, options.rise)
           and marks.are_kept_in(options.marked, marked, recording.rate)
+          and is_background_of(options, steady, recording.rate)
           and limits.bank_rate == options.bank_rate
           and limits.memory == options.memory.bytes
           and any io.read(from, _) returned input {
@@ -38,6 +39,11 @@ claim before io.save(path, bytes, _) {
           }
       }
   }
+}
+
+spec fn is_background_of(options: PackOptions, steady: Span?, rate: Int) -> Bool {
+  mark = options.background else return steady is none
+  steady is some(span) and mark.is_kept_as(span, rate)
 }
 
 // So the file has each detected beat on its own sample, and each marked sample in a passage.
@@ -95,6 +101,7 @@ data BeatsOptions {
 data PackOptions {
   out: cli.File,  // the chip image to write
   marked: List<Mark>,  // a passage that keeps its own sound, in seconds, as in 12.5-14
+  background: Mark?,  // a stretch with no beat, in seconds, to repeat under the beats
   memory: Memory = Memory { bytes: 64 * 1024 },  // the chip's memory in bytes, or as in 32K or 1M
   bank_rate: sampler.BankRate = 11_025,  // store sounds at no less than this sample rate
   rise: Rise = 4.0,  // how many decibels louder the sound gets at a beat
@@ -129,6 +136,7 @@ BeatsOptions is cli.Cli { rise as "--rise DB" }
 PackOptions is cli.Cli {
   out as "-o --out FILE",
   marked as "--mark FROM-TO",
+  background as "--background FROM-TO",
   memory as "--memory SIZE",
   bank_rate as "--bank-rate HZ",
   rise as "--rise DB"
@@ -222,12 +230,18 @@ fn pack(file: cli.File, options: PackOptions) {
   }
 
   starts = onsets.find(recording, options.rise)
+  steady = options.background.map(mark => {
+    marks.background(mark, rate, length, marked, starts) catch problem {
+      fail bad_input(report.bad_background(mark, problem, length, rate))
+    }
+  })
+
   if starts.is_empty() and marked.is_empty() {
     fail cannot_do("no beats were found. Try a smaller --rise")
   }
 
   limits = packer.Settings { memory: options.memory.bytes, bank_rate: options.bank_rate }
-  contents = packer.pack(recording, starts, marked, limits) catch least {
+  contents = packer.pack(recording, starts, marked, limits, steady) catch least {
     fail cannot_do(report.too_large(least, limits.memory))
   }
 

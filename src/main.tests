@@ -358,3 +358,64 @@ test "the summary ends with the background" with scenarios {
     expect run_command("show b.chip").stdout.lines().last() == "background: 0.050 s, 7 bytes"
   })
 }
+
+// One second of faint hum, with three beats and then a whistle. Each letter is an 8-bit sample.
+fn humming_engine() -> Recording {
+  hum = "~~}}"
+  parts = [
+    hum.repeat(500),
+    (".".repeat(10) + "~".repeat(10)).repeat(20),
+    hum.repeat(300),
+    ">>>>~~~~".repeat(50),
+    hum.repeat(300),
+    ("V".repeat(20) + "~".repeat(20)).repeat(10),
+    hum.repeat(300),
+    "^>^~".repeat(300),
+  ]
+
+  Recording { rate: 8000, samples: parts.join("").bytes.map(byte => (i16(byte) - 128) * 256) }
+}
+
+const pack_humming = "pack e.wav -o e.chip --mark 0.85-1 --background"
+
+test "pack stores a background, and counts it in the memory" with scenarios {
+  with_tool(() => {
+    write_file("e.wav", wav_file(humming_engine()))
+    expect run_command("{pack_humming} 0-0.2").stdout.lines() == [
+      "1.000 s at 8000 Hz in 7672 bytes",
+      "score: 4 beats, 16 bytes",
+      "example 0: 0.200 s, 1605 bytes, for 1 beat",
+      "example 1: 0.200 s, 1605 bytes, for 1 beat",
+      "example 2: 0.200 s, 1605 bytes, for 2 beats",
+      "passage 0: 0.150 s, 1209 bytes, from 0.850 s",
+      "background: 0.200 s, 1605 bytes",
+    ]
+
+    expect run_command("{pack_humming} 0-0.2 --memory 4461") == refusal(
+      1,
+      "the chip has 4461 bytes, and this needs at least 4462 (header 27, score 16, passages 1209,"
+        + " background 1605, one example 1605)",
+    )
+
+    expect read_file_bytes("e.chip")?.size == 7672
+    expect run_command("{pack_humming} 0-0.2 --memory 4462").exit_code == 0
+    expect read_file_bytes("e.chip")?.size == 4462
+  })
+}
+
+test "a background that can't be kept is refused" with scenarios {
+  with_tool(() => {
+    write_file("e.wav", wav_file(humming_engine()))
+    for (stretch, reason) in [
+      ("0.1-0.3", "holds the start of a beat, at 0.250 s"),
+      ("0-0.099", "is shorter than 0.1 s"),
+      ("0.9-1", "overlaps a mark"),
+      ("1-1.2", "goes past the end, at 1.000 s"),
+    ] {
+      expect run_command("{pack_humming} {stretch}")
+        == refusal(2, "--background {stretch} {reason}")
+    }
+
+    expect read_file_bytes("e.chip") is none
+  })
+}

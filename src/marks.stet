@@ -1,4 +1,4 @@
-// The passages that the user marks, such as whistles.
+// The stretches that the user marks: passages such as whistles, and the background.
 import ./audio { Rate, Samples }
 import ./sampler { Span }
 
@@ -89,6 +89,49 @@ fn join(spans: [Span]) -> List<Span> {
   }
 
   merged
+}
+
+pub type BadBackground = past_the_end | too_short | overlaps_a_mark | holds_a_beat(Samples)
+
+pub spec fn Mark.is_kept_as(self, span: Span, rate: Int) -> Bool {
+  span.start == @start(rate) and span.end == @end(rate)
+}
+
+// Returns the samples of a background, which has to keep clear of the passages and the beats.
+pub fn background(
+  mark: Mark,
+  rate: Rate,
+  length: Samples,
+  marked: [Span],
+  starts: [Samples],
+) -> Span fails BadBackground {
+  claim if succeeds { mark.is_kept_as(result, rate) }
+  claim succeeds == {
+    (first, end) = (mark.start(rate), mark.end(rate))
+    end <= length
+      and (mark.to - mark.from >= 0.1 or 10 * (end - first) >= rate)
+      and marked.all(passage => passage.end <= first or end <= passage.start)
+      and starts.all(start => start < first or end <= start)
+  }
+
+  span = mark.span(rate, length) catch problem {
+    match problem {
+      :past_the_end(_) => fail :past_the_end
+      :too_short(_) => fail :too_short
+    }
+  }
+
+  // Rounding the ends can take a sample from a stretch that was long enough as it was written.
+  if 10 * span.length() < rate and mark.to - mark.from < 0.1 { fail :too_short }
+  if marked.any(passage => passage.start < span.end and span.start < passage.end) {
+    fail :overlaps_a_mark
+  }
+
+  if starts.first_where(start => span.start <= start < span.end) is some(start) {
+    fail :holds_a_beat(start)
+  }
+
+  span
 }
 
 fn Mark.span(self, rate: Rate, length: Samples) -> Span fails BadMark {

@@ -9,13 +9,21 @@ import ./sampler { BankRate, Sampler, Span }
 pub data Settings { memory: Size, bank_rate: BankRate }
 
 // The bytes that the smallest possible image would need for each of its parts.
-pub data TooLarge { score: Size, passages: Size, smallest_example: Size }
+pub data TooLarge { score: Size, passages: Size, background: Size, smallest_example: Size }
 
-pub fn TooLarge.needed(self) -> Int { image.frame_size + @score + @passages + @smallest_example }
+pub fn TooLarge.needed(self) -> Int {
+  image.frame_size + @score + @passages + @background + @smallest_example
+}
 
-// The starts and the marked passages have to be in order, and inside the recording.
-pub fn pack(recording: Recording, starts: [Samples], marked: [Span], settings: Settings) -> Chip
-    fails TooLarge {
+// The starts and the marked passages have to be in order, and inside the recording. `steady` is the
+// stretch to keep as the background.
+pub fn pack(
+  recording: Recording,
+  starts: [Samples],
+  marked: [Span],
+  settings: Settings,
+  steady: Span? = none,
+) -> Chip fails TooLarge {
   proved require sampler.are_in_order(marked)
 
   // The whole image fits.
@@ -46,6 +54,17 @@ pub fn pack(recording: Recording, starts: [Samples], marked: [Span], settings: S
     }
   }
 
+  // The background is stored whole, and only if it was asked for.
+  claim if succeeds {
+    if steady is some(span) {
+      cutter = Sampler(recording.rate, settings.bank_rate)
+      result.background?.length == span.length()
+        and result.background == cut_background(recording, span, cutter)
+    } else {
+      result.background is none
+    }
+  }
+
   // Each example is the sound of a real beat.
   claim if succeeds {
     cutter = Sampler(recording.rate, settings.bank_rate)
@@ -66,24 +85,33 @@ pub fn pack(recording: Recording, starts: [Samples], marked: [Span], settings: S
   cutter = Sampler(recording.rate, settings.bank_rate)
   measured = beats.measure(recording, starts, marked, cutter)
   passages = cut_passages(recording, marked, cutter)
+  background = steady.map(span => cut_background(recording, span, cutter))
   candidates = fit_to_store(measured)
 
-  // No beat or passage is ever dropped to save memory, so the examples get what they leave.
+  // Nothing else is ever dropped to save memory, so the examples get what's left.
   least = TooLarge {
     score: image.score_size(starts),
     passages: passages.sum(passage => image.passage_size(passage.sound)),
+    background: image.background_size(background),
     smallest_example: sizes_of(measured, candidates, cutter).min() else 0,
   }
 
   if least.needed() > settings.memory { fail least }
-  budget = settings.memory - image.frame_size - least.score - least.passages
+  budget = settings.memory - image.frame_size - least.score - least.passages - least.background
   sources = choose_sources(measured, candidates, cutter, budget)
   examples = cut_examples(recording, measured, sources, cutter)
   score = beats.score(measured, sources, beats.stored_spectra(examples, recording.rate))
 
   // The score takes just the bytes that were planned for it.
   prove score.map(cue => Int(cue.start)) == starts
-  Chip { rate: recording.rate, length: recording.samples.size, examples, passages, score }
+  Chip {
+    rate: recording.rate,
+    length: recording.samples.size,
+    examples,
+    passages,
+    score,
+    background,
+  }
 }
 
 // The sound of a marked place. It's optional so that a claim can ask about any place.
@@ -130,6 +158,15 @@ fn cut_passages(recording: Recording, marked: [Span], cutter: Sampler) -> List<P
     start: span.start,
     sound: cutter.fit_for(recording.samples, span).sound(recording.samples, span),
   })
+}
+
+// Its rate is chosen as a passage's is. It's filtered alone, or the edge of a beat or a whistle
+// beside it would be heard at every repeat.
+fn cut_background(recording: Recording, span: Span, cutter: Sampler) -> Sound {
+  claim result.length == span.length()
+
+  own = recording.samples[span.start..span.end]
+  cutter.fit_for(own, Span { start: 0, end: own.size }).sound_alone(own)
 }
 
 fn cut_examples(

@@ -20,8 +20,8 @@ fn engine() -> Track {
   track
 }
 
-fn packed(track: Track, memory: Size, marked: [Span] = []) -> Chip {
-  pack(track.recording(), starts, marked, Settings { memory, bank_rate: 8000 })
+fn packed(track: Track, memory: Size, marked: [Span] = [], steady: Span? = none) -> Chip {
+  pack(track.recording(), starts, marked, Settings { memory, bank_rate: 8000 }, steady)
 }
 
 fn played(contents: Chip, speed: mixer.Speed = 100) -> List<i16> {
@@ -294,4 +294,33 @@ test "a marked tone keeps its sound, whatever its pitch and the bank's rate" {
     difference = List.filled_by(1600, at => original[at] - rebuilt[at])
     expect loudness(difference) < loudness(original) - 3.0
   }
+}
+
+test "the background stays whole however tight the memory, and the examples get the rest" {
+  memory = each(2200, 6500, 100_000)
+  contents = packed(engine(), memory + 905, steady: Span { start: 1500, end: 2400 })
+  expect contents.background?.codes == engine().recording().samples[1500..2400].map(mulaw.compress)
+  expect Chip { ..contents, background: none } == packed(engine(), memory)
+}
+
+test "a background gets the rate that a mark would" {
+  (hertz, stride) = each((900.0, 4), (7000.0, 2), (15_000.0, 1))
+  var track = Track(44_100, 6000)
+  track.add_tone(0, 6000, hertz, 1000.0)
+  span = Span { start: 500, end: 5500 }
+  settings = Settings { memory: 8000, bank_rate: 11_025 }
+  expect pack(track.recording(), [], [span], settings).passages[0].sound.stride == stride
+  expect pack(track.recording(), [], [], settings, span).background?.stride == stride
+}
+
+test "in a thinned bank, no trace of the sounds beside the background gets into it" {
+  var track = Track(44_100, 7000)
+  track.add_background(500.0, 100.0)
+  span = Span { start: 1000, end: 6000 }
+  settings = Settings { memory: 8000, bank_rate: 11_025 }
+  without = pack(track.recording(), [], [], settings, span)
+  track.add_tone(0, span.start, 900.0, 20_000.0)
+  track.add_beat(span.end, :bright)
+  expect without.background?.stride == 4
+  expect pack(track.recording(), [], [], settings, span) == without
 }

@@ -2,7 +2,7 @@
 import ./audio { Rate, Samples }
 import ./chip { Chip }
 import ./image
-import ./marks { BadMark }
+import ./marks { BadBackground, BadMark, Mark }
 import ./packer { TooLarge }
 
 // Rounds down to the millisecond.
@@ -45,9 +45,10 @@ pub fn summary(contents: Chip, image_size: Size) -> Text {
 }
 
 pub fn too_large(least: TooLarge, memory: Size) -> Text {
+  background = if least.background > 0 { " background {least.background}," } else { "" }
   "the chip has {memory} bytes, and this needs at least {least.needed()}"
     + " (header {image.frame_size}, score {least.score}, passages {least.passages},"
-    + " one example {least.smallest_example})"
+    + "{background} one example {least.smallest_example})"
 }
 
 pub fn bad_mark(problem: BadMark, length: Samples, rate: Rate) -> Text {
@@ -55,6 +56,17 @@ pub fn bad_mark(problem: BadMark, length: Samples, rate: Rate) -> Text {
     :past_the_end(mark) => "--mark {mark} goes past the end, at {seconds(length, rate)} s"
     :too_short(mark) => "--mark {mark} is shorter than one sample"
   }
+}
+
+pub fn bad_background(mark: Mark, problem: BadBackground, length: Samples, rate: Rate) -> Text {
+  reason = match problem {
+    :past_the_end => "goes past the end, at {seconds(length, rate)} s"
+    :too_short => "is shorter than 0.1 s"
+    :overlaps_a_mark => "overlaps a mark"
+    :holds_a_beat(start) => "holds the start of a beat, at {seconds(start, rate)} s"
+  }
+
+  "--background {mark} {reason}"
 }
 
 // Lists the beats and the passages together, in order of time.
