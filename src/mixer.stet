@@ -4,16 +4,20 @@
 // fades out as its example ends, or once the next beat has begun. While a passage sounds the beats
 // are silent, since it has the ones that were recorded with it. The background repeats under the
 // beats, and is silent when they are.
+part driving
+
 import ./audio { Samples }
-import ./chip { Chip, Sound }
+import ./chip { Chip, Cue, Sound }
+import ./journey { Call, Journey }
 import ./mulaw
+import ./wheels
 
 // A percentage of the recorded wheel speed.
 pub type Speed = Int where 1 <= it <= 10_000
 pub const original_speed = 100
 
-// A position in the output, which is longest at the lowest speed.
-pub type Time = Int where 0 <= it <= 1 << 40
+// A position in the output, with room for a billion of the longest passages to wait their turns.
+pub type Time = Int where 0 <= it <= 1 << 62
 
 const min_fade_ms = 20
 const block_size = 16_384
@@ -40,7 +44,7 @@ pub data Voice {
   gain: u8,
 }
 
-// When each sound is played, at one speed.
+// When each sound is played, at one speed or on one journey.
 pub type Schedule {
   pub readonly length: Time,
   pub readonly beats: List<Voice>,
@@ -98,34 +102,42 @@ pub fn schedule(contents: Chip, speed: Speed) -> Schedule {
   }
 
   var length: Time = (contents.length * original_speed).ceil_div(speed)
-  min_fade = audio.samples_in(min_fade_ms, contents.rate)
   var beats = List<Voice>()
   for i, cue in contents.score {
-    start = time_at(speed, cue.start)
     next = if contents.score.get(i + 1) is some(after) {
       time_at(speed, after.start)
     } else {
       length
     }
 
-    lasts = contents.examples[cue.example].length
-    end = min(start + lasts, next + min_fade)
-
-    // A quick fade into a long silence would sound like a switch.
-    fade = max(min(next - end, lasts / 2), min_fade)
-    beats.push(Voice { start, end, fade, sound: cue.example, gain: cue.gain })
+    beats.push(beat_voice(contents, cue, time_at(speed, cue.start), next))
   }
 
   // A passage is never cut short, even if it outlasts the score.
   var passages = List<Voice>()
   for i, passage in contents.passages {
-    start = time_at(speed, passage.start)
-    end = start + passage.sound.length
-    passages.push(Voice { start, end, fade: 0, sound: i, gain: chip.unit_gain })
-    length = max(length, end)
+    voice = passage_voice(contents, i, time_at(speed, passage.start))
+    passages.push(voice)
+    length = max(length, voice.end)
   }
 
   Schedule { length, beats, passages }
+}
+
+// `next` is the next beat's start, or else the time when the wheels' run ends.
+fn beat_voice(contents: Chip, cue: Cue, start: Time, next: Time) -> Voice {
+  min_fade = audio.samples_in(min_fade_ms, contents.rate)
+  lasts = contents.examples[cue.example].length
+  end = min(start + lasts, next + min_fade)
+
+  // A quick fade into a long silence would sound like a switch.
+  fade = max(min(next - end, lasts / 2), min_fade)
+  Voice { start, end, fade, sound: cue.example, gain: cue.gain }
+}
+
+fn passage_voice(contents: Chip, number: Size, start: Time) -> Voice {
+  end = start + contents.passages[number].sound.length
+  Voice { start, end, fade: 0, sound: number, gain: chip.unit_gain }
 }
 
 // The output's sample at a time. It's the sum of the passages if any sounds, or else of the beats

@@ -156,3 +156,85 @@ test "the background keeps its pitch at any speed, and runs on silently under a 
   expect output[start..][..3000] == expand(ramp(3000))
   expect output[start + 3000..][..200] == alone[start + 3000..][..200]
 }
+
+fn driven(contents: Chip, text: Str) -> List<i16> {
+  plan = schedule_journey(contents, journey.parse(text, contents.passages.size))
+  var all = List<i16>()
+  play(contents, plan, block => all.extend(block))
+  all
+}
+
+// Makes a chip whose recorded run is the journey, without the passages.
+fn as_recorded(contents: Chip, trip: Journey) -> Chip {
+  var score = List<Cue>(), turn = 0
+  for start in wheels.beat_starts(trip, contents.rate) {
+    score.push(Cue { ..contents.score[turn], start })
+    turn = if turn + 1 == contents.score.size { 0 } else { turn + 1 }
+  }
+
+  length = (trip.end() * contents.rate).ceil_div(1000)
+  Chip { ..contents, length, score, passages: [] }
+}
+
+// Writes the called passages over the plain mixer's beats, each on the first samples that are free.
+fn plain_drive(contents: Chip, trip: Journey) -> List<i16> {
+  var output = plain_mix(as_recorded(contents, trip), 100), taken = Set<Int>()
+  for call in trip.calls {
+    var at = (call.time * contents.rate).ceil_div(1000)
+    while taken.has(at) { at += 1 }
+    sound = contents.passages[call.passage].sound
+    output.grow_to(at + sound.length, 0)
+    for age in 0..sound.length {
+      output[at + age] = i16(plain_sound_at(sound, age))
+      taken.add(at + age)
+    }
+  }
+
+  output
+}
+
+type Line = pace(journey.Pace) | passage(u8)
+
+test "a journey matches a plain mixer" (sketch: Sketch, lines: List<(u8, Line)>) {
+  contents = sketch.chip()
+
+  // It starts late, since the chip that `as_recorded` makes can't be shorter than its background.
+  var text = "0 pace 0\n", time = contents.background?.length else 0
+  for (gap, line) in lines + [(0, :pace(0))] {
+    time += gap
+    action = match line {
+      :passage(n) if contents.passages.size > 0 => "passage {n % contents.passages.size}"
+      :pace(pace) if contents.score.size > 0 => "pace {pace / 1000}.{(pace % 1000).zero_pad(3)}"
+      else => "pace 0"
+    }
+
+    text.add("{time / 1000}.{(time % 1000).zero_pad(3)} {action}\n")
+  }
+
+  expect driven(contents, text)
+    == plain_drive(contents, journey.parse(text, contents.passages.size))
+}
+
+test "a journey matches a plain mixer across blocks" {
+  contents = Chip { ..engine(), background: ramp(1001) }
+  text = "1 pace 0\n2 passage 1\n2.1 passage 0\n5 pace 50\n6 pace 0.5\n9 passage 0"
+  expect driven(contents, text) == plain_drive(contents, journey.parse(text, 2))
+}
+
+test "passages that are called together are each heard whole and alone, even after the end" {
+  contents = Chip { ..engine(), background: ramp(1001) }
+  output = driven(contents, "0 pace 50\n1 passage 1\n1 passage 0\n1.1 passage 1")
+  expect output[8000..] == expand(ramp(4000)) + expand(ramp(3000)) + expand(ramp(4000))
+}
+
+test "a beat has the same waveform at any pace" {
+  (pace, start) = each(("0.5", 16_000), ("3", 2667), ("16", 500))
+  output = driven(engine(), "0 pace {pace}\n3 pace {pace}")
+  expect output[start - 1] == 0 and output[start..][..450] == expand(ramp(450))
+}
+
+test "an image with no beats can go as far as the first that's due" {
+  contents = Chip { ..engine(), score: [] }
+  expect driven(contents, "0 pace 1\n1 pace 1") == List.filled(8000, i16(0))
+  expect driven(contents, "0 pace 1\n1.001 pace 1") fails NoBeats {}
+}
