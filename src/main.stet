@@ -253,7 +253,11 @@ fn pack(file: cli.File, options: PackOptions) {
 
 fn show(file: cli.File, options: ShowOptions) {
   (contents, size) = read_image(file)
-  print(if options.score { report.score(contents) } else { report.summary(contents, size) })
+  if options.score {
+    print(report.score(mixer.schedule(contents, mixer.original_speed), contents.rate))
+  } else {
+    print(report.summary(contents, size))
+  }
 }
 
 fn play(file: cli.File, options: PlayOptions) {

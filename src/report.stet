@@ -3,10 +3,11 @@ import ./audio { Rate, Samples }
 import ./chip { Chip }
 import ./image
 import ./marks { BadBackground, BadMark, Mark }
+import ./mixer { Schedule, Time, Voice }
 import ./packer { TooLarge }
 
 // Rounds down to the millisecond.
-pub fn seconds(samples: Samples, rate: Rate) -> Text {
+pub fn seconds(samples: Time, rate: Rate) -> Text {
   "{samples / rate}.{(samples % rate * 1000 / rate).zero_pad(3)}"
 }
 
@@ -69,22 +70,24 @@ pub fn bad_background(mark: Mark, problem: BadBackground, length: Samples, rate:
   "--background {mark} {reason}"
 }
 
-// Lists the beats and the passages together, in order of time.
-pub fn score(contents: Chip) -> Text {
-  var rows = List<(Samples, Text, u8)>()
-  for number, passage in contents.passages {
-    rows.push((passage.start, "passage {number}", chip.unit_gain))
+// Lists the beats and the passages together, in order of time, with a passage first on a tie.
+pub fn score(plan: Schedule, rate: Rate) -> Text {
+  var text = "sample\tseconds\tsound\tdB\n", waiting = plan.passages[..]
+  for beat in plan.beats {
+    while waiting.first() is some(passage) and passage.start <= beat.start {
+      text.add(score_line("passage", passage, rate))
+      waiting = waiting[1..]
+    }
+
+    text.add(score_line("example", beat, rate))
   }
 
-  for cue in contents.score { rows.push((cue.start, "example {cue.example}", cue.gain)) }
-  rows.sort_by_int(row => row.0)
-
-  var text = "sample\tseconds\tsound\tdB\n"
-  for (start, sound, gain) in rows {
-    text.add("{start}\t{seconds(start, contents.rate)}\t{sound}\t{decibels(gain)}\n")
-  }
-
+  for passage in waiting { text.add(score_line("passage", passage, rate)) }
   text
+}
+
+fn score_line(kind: Str, voice: Voice, rate: Rate) -> Text {
+  "{voice.start}\t{seconds(voice.start, rate)}\t{kind} {voice.sound}\t{decibels(voice.gain)}\n"
 }
 
 fn decibels(gain: u8) -> Text {
