@@ -6,6 +6,7 @@ import system
 import ./audio { Recording }
 import ./chip { Chip }
 import ./image
+import ./journey { Journey }
 import ./marks { Mark }
 import ./mixer
 import ./onsets
@@ -60,11 +61,22 @@ claim before io.save(_, bytes, _) {
   }
 }
 
-// What's played is the named image at the user's speed, under a header with its own rate.
+// What's played is the named image, at the user's speed or on the named journey, under a header
+// with its own rate.
 claim before mixer.play(contents, plan, _) {
   any cli.read<Command>(_, _, _, _, _) returned command {
-    command is :play(file, options)
-      and plan == mixer.schedule(contents, options.speed)
+    is_as_asked = match command {
+      :play(_, options) => plan == mixer.schedule(contents, options.speed)
+      :drive(_, journey_file, _) => any io.read(from, _) returned input {
+        from == journey_file.path() and any journey.parse(text, _) returned trip {
+          text == input.utf8_lossy() and plan == mixer.schedule_journey(contents, trip)
+        }
+      }
+      else => false
+    }
+
+    command is :play(file, _) | :drive(file, _, _)
+      and is_as_asked
       and last wav.header(rate, length) returned _
       and rate == contents.rate
       and length == plan.length
@@ -89,10 +101,11 @@ claim before io.save_or_print(out, _) {
 
 // Reduces a locomotive recording to a few beats and a score, for a model's sound chip.
 type Command =
-  | beats(recording: cli.File, BeatsOptions)  // list the exhaust beats in a WAV file
-  | pack(recording: cli.File, PackOptions)    // reduce a WAV file to a chip image
-  | show(image: cli.File, ShowOptions)        // print what a chip image holds
-  | play(image: cli.File, PlayOptions)        // mix a chip image into a WAV file
+  | beats(recording: cli.File, BeatsOptions)                 // list the exhaust beats in a WAV file
+  | pack(recording: cli.File, PackOptions)                   // reduce a WAV file to a chip image
+  | show(image: cli.File, ShowOptions)                       // print what a chip image holds
+  | play(image: cli.File, PlayOptions)                       // mix a chip image into a WAV file
+  | drive(image: cli.File, journey: cli.File, DriveOptions)  // mix a journey into a WAV file
 
 data BeatsOptions {
   rise: Rise = 4.0,  // how many decibels louder the sound gets at a beat
@@ -115,6 +128,11 @@ data PlayOptions {
   out: cli.FileOrDash,       // the WAV file to write, or - for standard output
   speed: mixer.Speed = 100,  // the wheel speed, as a percentage of the recorded one
 }
+
+data DriveOptions {
+  out: cli.FileOrDash?,  // the WAV file to write, or - for standard output
+  score: Bool,           // list every beat and passage, in place of the sound
+} where score == (out is none), "exactly one of -o and --score is needed"
 
 type Rise = F64 where 0.0 < it <= 100.0, "has to be above 0, and at most 100"
 
@@ -144,6 +162,7 @@ PackOptions is cli.Cli {
 
 ShowOptions is cli.Cli
 PlayOptions is cli.Cli { out as "-o --out FILE", speed as "--speed PERCENT" }
+DriveOptions is cli.Cli { out as "-o --out FILE" }
 
 data Failure { exit_code: u8, message: Text }
 
@@ -163,6 +182,15 @@ fn read_image(file: cli.File) -> (Chip, Size) {
   }
 
   (contents, bytes.size)
+}
+
+fn read_journey(file: cli.File, passage_count: Size) -> Journey {
+  bytes = io.read(file.path()) catch e { fail bad_input(e.unquoted()) }
+
+  // A comment may be in any encoding. Anywhere else, a byte that isn't ASCII makes a bad line.
+  journey.parse(bytes.utf8_lossy(), passage_count) catch problem {
+    fail bad_input("{file.text()}: {report.bad_journey(problem)}")
+  }
 }
 
 // The input has been read by now, so a failure here is put down to the output.
@@ -267,8 +295,32 @@ fn play(file: cli.File, options: PlayOptions) {
   length = wav.Length.of(plan.length)
     else fail cannot_do("at that speed the sound is too long for a WAV file")
 
-  if options.out.file() is some(out) { refuse_to_replace(out) }
-  io.save_or_print(options.out.path(), add => {
+  write_sound(options.out, contents, plan, length)
+}
+
+fn drive(file: cli.File, journey_file: cli.File, options: DriveOptions) {
+  (contents, _) = read_image(file)
+  trip = read_journey(journey_file, contents.passages.size)
+  if options.out?.file() is some(out) {
+    refuse_to_overwrite(file, out)
+    refuse_to_overwrite(journey_file, out)
+  }
+
+  plan = mixer.schedule_journey(contents, trip) catch mixer.NoBeats(_) {
+    fail cannot_do("a beat is due, and the image has none")
+  }
+
+  if options.out is some(output) {
+    length = wav.Length.of(plan.length) else fail cannot_do("the sound is too long for a WAV file")
+    write_sound(output, contents, plan, length)
+  } else {
+    print(report.score(plan, contents.rate))
+  }
+}
+
+fn write_sound(output: cli.FileOrDash, contents: Chip, plan: mixer.Schedule, length: wav.Length) {
+  if output.file() is some(out) { refuse_to_replace(out) }
+  io.save_or_print(output.path(), add => {
     add(wav.header(contents.rate, length))
     mixer.play(contents, plan, block => add(wav.sample_bytes(block)))
   }) catch e {
@@ -282,6 +334,7 @@ fn run(command: Command) {
     :pack(recording, options) => pack(recording, options)
     :show(file, options) => show(file, options)
     :play(file, options) => play(file, options)
+    :drive(file, journey_file, options) => drive(file, journey_file, options)
   }
 }
 

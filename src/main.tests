@@ -6,6 +6,7 @@ import server/scenarios {
 import unix
 import ./chip { Cue, Passage, Sound }
 import ./locomotive { Track }
+import ./mulaw
 
 // As a recorder would write it, with nothing to say that it came from chuff.
 fn wav_file(recording: Recording) -> List<u8> {
@@ -52,6 +53,7 @@ fn with_tool(scene: fn()) {
   scenarios.run(main, autostart: false, files: [("notes.txt", "not a sound")], () => {
     write_file("in.wav", wav_file(engine()))
     write_file("small.chip", image.encode(small_chip()))
+    write_file("trip.txt", "1 pace 10\n")
     scene()
   })
 }
@@ -198,6 +200,8 @@ test "a mark that can't be kept is refused" with scenarios {
   })
 }
 
+const writing_commands: List<Text> = ["pack in.wav", "play small.chip", "drive small.chip trip.txt"]
+
 fn not_replaced(name: Str) -> CommandResult {
   refusal(2, "{name}: chuff didn't write this file, so it won't replace it")
 }
@@ -214,7 +218,7 @@ test "no command replaces a recording, whatever its name or format" with scenari
   own = wav.header(8000, 2) + wav.sample_bytes([1, 2])
   recordings = [wav_file(engine()), copy "fLaC".bytes, copy "C".bytes, own + [3, 0]]
   with_tool(
-    () => for command in ["pack in.wav", "play small.chip"] {
+    () => for command in writing_commands {
       for name in ["other.wav", "other.chip"] {
         for recording in recordings {
           write_file(name, recording)
@@ -230,7 +234,7 @@ test "notes that begin with the program's name aren't taken for an image" with s
   notes = "CHUFF settings for the BR 50\n"
   with_tool(() => {
     write_file("notes.txt", notes)
-    for command in ["pack in.wav", "play small.chip"] {
+    for command in writing_commands {
       expect run_command("{command} -o notes.txt") == not_replaced("notes.txt")
       expect read_file("notes.txt") == notes
     }
@@ -251,7 +255,7 @@ test "a file that can't be read isn't replaced" with scenarios {
   with_tool(() => {
     write_file("other.wav", wav_file(engine()))
     main_host().edit_disk(disk => { disk.denied = ["other.wav"] })
-    for command in ["pack in.wav", "play small.chip"] {
+    for command in writing_commands {
       expect run_command("{command} -o other.wav") == refusal(3, "other.wav: access is denied")
     }
 
@@ -263,7 +267,7 @@ test "a file that can't be read isn't replaced" with scenarios {
 
 test "whichever call to the disk fails, a recording isn't replaced" with scenarios {
   with_tool(
-    () => for command in ["pack in.wav", "play small.chip"] {
+    () => for command in writing_commands {
       write_file("other.wav", wav_file(engine()))
       for call in 0..100 {
         main_host().edit_disk(disk => { disk.failing_calls = [call] })
@@ -284,7 +288,7 @@ test "whichever call to the disk fails, a recording isn't replaced" with scenari
 
 test "an earlier output, a damaged image or an empty file is replaced" with scenarios {
   with_tool(
-    () => for command in ["pack in.wav", "play small.chip"] {
+    () => for command in writing_commands {
       expect run_command("{command} -o new").exit_code == 0
       expect run_command("play small.chip -o slow.wav --speed 50").exit_code == 0
       write_file("damaged.chip", image.encode(small_chip())[..9])
@@ -417,5 +421,126 @@ test "a background that can't be kept is refused" with scenarios {
     }
 
     expect read_file_bytes("e.chip") is none
+  })
+}
+
+fn with_humming_chip(scene: fn()) {
+  with_tool(() => {
+    write_file("e.wav", wav_file(humming_engine()))
+    expect run_command("{pack_humming} 0-0.2").exit_code == 0
+    scene()
+  })
+}
+
+fn run_drive(chip_name: Str, trip: [u8], options: Str) -> CommandResult {
+  write_file("trip.txt", trip)
+  run_command("drive {chip_name} trip.txt {options}")
+}
+
+test "drive lists the beats, which take the score's examples in turn" with scenarios {
+  with_humming_chip(() => {
+    expect run_drive("e.chip", "0 pace 4\n1.5 pace 4\n", "--score").stdout.lines() == [
+      "sample\tseconds\tsound\tdB",
+      "2000\t0.250\texample 0\t0.0",
+      "4000\t0.500\texample 1\t0.0",
+      "6000\t0.750\texample 2\t0.0",
+      "8000\t1.000\texample 2\t0.0",
+      "10000\t1.250\texample 0\t0.0",
+    ]
+
+    trip =
+      "# Stand, pull away, cruise and stop.\n1 pace 0\n3 pace 2\n\n4 pace 2\n5 pace 0\n6 pace 0\n"
+    expect run_drive("e.chip", trip, "--score").stdout.lines()[1..] == [
+      "19314\t2.414\texample 0\t0.0",
+      "24000\t3.000\texample 1\t0.0",
+      "28000\t3.500\texample 2\t0.0",
+      "32000\t4.000\texample 2\t0.0",
+      "40000\t5.000\texample 0\t0.0",
+    ]
+  })
+}
+
+test "drive lists waiting passages and silenced beats, with a passage first on a tie"
+    with scenarios {
+  trip = "0.5 pace 0\n0.5 pace 2.5\n0.9 passage 0\n1 passage 0\n1.5 passage 0\n"
+  with_humming_chip(() => {
+    expect run_drive("e.chip", trip, "--score").stdout.lines()[1..] == [
+      "7200\t0.900\tpassage 0\t0.0",
+      "7200\t0.900\texample 0\t0.0",
+      "8400\t1.050\tpassage 0\t0.0",
+      "10400\t1.300\texample 1\t0.0",
+      "12000\t1.500\tpassage 0\t0.0",
+    ]
+  })
+}
+
+test "an engine that stands simmers, and then whistles alone" with scenarios {
+  stored = humming_engine().samples.map(sample => mulaw.expand(mulaw.compress(sample)))
+  with_humming_chip(() => {
+    expect run_drive("e.chip", "1 passage 0\n", "-o out.wav") == CommandResult {}
+    expect saved_samples("out.wav") == List.filled_by(8000, at => stored[at % 4]) + stored[6800..]
+  })
+}
+
+test "drive writes nothing for a bad journey or bad options" with scenarios {
+  with_tool(() => {
+    expect run_drive(
+      "small.chip",
+      "# There is only passage 0.\n1 pace 2\n2 passage 1\n",
+      "-o out.wav",
+    ) == refusal(2, "trip.txt: line 3: the image has no such passage")
+    expect run_drive("small.chip", "# Later.\n", "-o out.wav")
+      == refusal(2, "trip.txt: the journey is empty")
+    expect run_command("drive small.chip x.txt -o out.wav")
+      == refusal(2, "x.txt: no such file or folder")
+    for options in ["", "-o out.wav --score"] {
+      outcome = run_drive("small.chip", "1 pace 1", options)
+      expect outcome.exit_code == 2 and outcome.stdout == ""
+      expect outcome.stderr.contains("exactly one of -o and --score")
+    }
+
+    expect read_file_bytes("out.wav") is none
+    for input in ["small.chip", "trip.txt"] {
+      expect run_drive("small.chip", "1 pace 1", "-o {input}")
+        == refusal(2, "{input}: the output would overwrite the input")
+    }
+  })
+}
+
+test "drive writes nothing when it can't do the job" with scenarios {
+  with_tool(() => {
+    write_file("mute.chip", image.encode(Chip { ..small_chip(), score: [] }))
+    for options in ["-o out.wav", "-o -", "--score"] {
+      expect run_drive("mute.chip", "9 pace 1", options)
+        == refusal(1, "a beat is due, and the image has none")
+    }
+
+    write_file("fine.chip", image.encode(Chip { ..small_chip(), rate: 1_000_000 }))
+    expect run_drive("fine.chip", "86400 passage 0", "-o out.wav")
+      == refusal(1, "the sound is too long for a WAV file")
+    expect read_file_bytes("out.wav") is none
+  })
+}
+
+test "a journey that's too long for a WAV file can still be listed" with scenarios {
+  with_tool(() => {
+    write_file("fine.chip", image.encode(Chip { ..small_chip(), rate: 1_000_000 }))
+    expect run_drive("fine.chip", "86399 pace 0\n86399 pace 2.5\n86400 passage 0", "--score").stdout
+        .lines()[1..]
+      == [
+        "86399400000\t86399.400\texample 0\t0.0",
+        "86399800000\t86399.800\texample 0\t6.0",
+        "86400000000\t86400.000\tpassage 0\t0.0",
+      ]
+  })
+}
+
+test "a journey may take no time, and its comments needn't be UTF-8" with scenarios {
+  with_tool(() => {
+    expect run_drive("small.chip", concat(["# K", [0xf6], "ln\n0 pace 0"]), "-o out.wav")
+      == CommandResult {}
+    expect saved_samples("out.wav").is_empty()
+    expect run_drive("small.chip", concat(["\n0 pace 0", [0xf6]]), "--score").stderr
+      .contains("line 2:")
   })
 }

@@ -2,6 +2,7 @@
 import ./audio { Rate, Samples }
 import ./chip { Chip }
 import ./image
+import ./journey
 import ./marks { BadBackground, BadMark, Mark }
 import ./mixer { Schedule, Time, Voice }
 import ./packer { TooLarge }
@@ -68,6 +69,13 @@ pub fn bad_background(mark: Mark, problem: BadBackground, length: Samples, rate:
   }
 
   "--background {mark} {reason}"
+}
+
+pub fn bad_journey(problem: journey.Problem) -> Text {
+  match problem {
+    :empty => "the journey is empty"
+    :bad_line(number, mistake) => "line {number}: {mistake.message}"
+  }
 }
 
 // Lists the beats and the passages together, in order of time, with a passage first on a tie.
