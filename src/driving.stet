@@ -6,6 +6,36 @@ pub data NoBeats {}
 
 // The journey may only call passages that the chip has.
 pub fn schedule_journey(contents: Chip, trip: Journey) -> Schedule fails NoBeats {
+  spec due = wheels.beat_starts(trip, contents.rate)
+  spec ending = (trip.end() * contents.rate).ceil_div(1000)
+
+  claim fails == (due.size > 0 and contents.score.is_empty())
+
+  // Just the beats that are due are played. They take the score's examples and gains in turn.
+  claim if succeeds {
+    result.beats.size == due.size and every i, voice in result.beats {
+      cue = contents.score[i % contents.score.size]
+      voice.start == due[i] and voice.sound == cue.example and voice.gain == cue.gain
+    }
+  }
+
+  // They end and fade as in `schedule`.
+  claim if succeeds {
+    every i, voice in result.beats {
+      lasts = contents.examples[voice.sound].length
+      next = due.get(i + 1) else ending
+      voice.end == min(voice.start + lasts, next + contents.rate / 50)
+        and voice.fade <= max(contents.rate / 50, lasts / 2)
+    }
+  }
+
+  claim if succeeds { is_queue_of(result.passages, contents, trip.calls) }
+
+  // The output ends with the journey, or with the last passage if that's later.
+  claim if succeeds {
+    result.length == max(ending, result.passages.last()?.end else 0)
+  }
+
   starts = wheels.beat_starts(trip, contents.rate)
   if starts.size > 0 and contents.score.is_empty() { fail NoBeats {} }
 
@@ -19,13 +49,76 @@ pub fn schedule_journey(contents: Chip, trip: Journey) -> Schedule fails NoBeats
   Schedule { length: max(end, passages.last()?.end else 0), beats, passages }
 }
 
-// Each passage starts when it's called, or else when the one before it ends.
+// Each passage starts when it's called, or else when the one before it ends. It's played to its
+// end, neither faded nor scaled.
+spec fn is_queue_of(voices: [Voice], contents: Chip, calls: [Call]) -> Bool {
+  voices.size == calls.size and every i, voice in voices {
+    called = (calls[i].time * contents.rate).ceil_div(1000)
+    contents.passages.get(calls[i].passage) is some(passage)
+      and voice.sound == calls[i].passage
+      and voice.start == max(called, if i == 0 { 0 } else { voices[i - 1].end })
+      and voice.end == voice.start + passage.sound.length
+      and voice.fade == 0
+      and voice.gain == chip.unit_gain
+  }
+}
+
 fn queue(contents: Chip, calls: [Call]) -> List<Voice> {
+  claim is_queue_of(result, contents, calls)
+
   var voices = List<Voice>()
-  for call in calls {
+  for done, call in calls {
+    invariant is_queue_of(voices, contents, calls[..done])
+
     start = max(wheels.sample_from(call.time, contents.rate), voices.last()?.end else 0)
     voices.push(passage_voice(contents, call.passage, start))
   }
 
   voices
+}
+
+// On any journey, every sample of a called passage is in the output as it's stored, with no beat,
+// background or other passage.
+pub proof fn call_is_heard_whole_and_alone(contents: Chip, trip: Journey, number: Size, age: Size) {
+  require number < trip.calls.size
+
+  claim if schedule_journey(contents, trip) returns plan {
+    sound = contents.passages[trip.calls[number].passage].sound
+    at = plan.passages[number].start + age
+    if age < sound.length {
+      at < plan.length and output_at(contents, plan, at) == sample_of(sound, age)
+    }
+  } by {
+    if schedule_journey(contents, trip) returns plan {
+      at = plan.passages[number].start + age
+      queue_stays_apart(plan.passages)
+      prove if at < plan.passages[number].end { is_alone(plan.passages, number, at) }
+      sum_when_alone(plan.passages, contents.passages.map(passage => passage.sound), number, at)
+    }
+  }
+}
+
+proof fn queue_stays_apart(voices: [Voice]) {
+  require every i in 1..voices.size { voices[i - 1].end <= voices[i].start <= voices[i].end }
+
+  claim every j, later in voices {
+    every i in 0..j { voices[i].end <= later.start }
+  }
+}
+
+// As `beat_keeps_its_pitch`, at any pace.
+pub proof fn no_pace_changes_the_pitch(contents: Chip, trip: Journey, number: Size, age: Size) {
+  claim if schedule_journey(contents, trip) returns plan and plan.beats.get(number) is some(beat) {
+    cue = contents.score[number % contents.score.size]
+    at = beat.start + age
+    is_covered = plan.passages.any(voice => voice.sounds_at(at))
+    if is_alone(plan.beats, number, at) and at < beat.end - beat.fade and not is_covered {
+      own = with_gain(sample_of(contents.examples[cue.example], age), cue.gain)
+      output_at(contents, plan, at) == (own + background_at(contents, at)).clamp(-32_768, 32_767)
+    }
+  } by {
+    if schedule_journey(contents, trip) returns plan and plan.beats.get(number) is some(beat) {
+      sum_when_alone(plan.beats, contents.examples, number, beat.start + age)
+    }
+  }
 }

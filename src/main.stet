@@ -61,28 +61,32 @@ claim before io.save(_, bytes, _) {
   }
 }
 
-// What's played is the named image, at the user's speed or on the named journey, under a header
-// with its own rate.
+// What's played is the named image, under a header with its own rate.
 claim before mixer.play(contents, plan, _) {
   any cli.read<Command>(_, _, _, _, _) returned command {
-    is_as_asked = match command {
+    command is :play(file, _) | :drive(file, _, _)
+      and last wav.header(rate, length) returned _
+      and rate == contents.rate
+      and length == plan.length
+      and any image.decode(bytes) returned decoded {
+        decoded == contents
+          and any io.read(from, _) returned input { from == file.path() and input == bytes }
+      }
+  }
+}
+
+// It's played at the user's speed, or on the named journey.
+claim before mixer.play(contents, plan, _) {
+  any cli.read<Command>(_, _, _, _, _) returned command {
+    match command {
       :play(_, options) => plan == mixer.schedule(contents, options.speed)
-      :drive(_, journey_file, _) => any io.read(from, _) returned input {
-        from == journey_file.path() and any journey.parse(text, _) returned trip {
-          text == input.utf8_lossy() and plan == mixer.schedule_journey(contents, trip)
+      :drive(_, file, _) => any journey.parse(text, _) returned trip {
+        plan == mixer.schedule_journey(contents, trip) and any io.read(from, _) returned input {
+          from == file.path() and input.utf8_lossy() == text
         }
       }
       else => false
     }
-
-    command is :play(file, _) | :drive(file, _, _)
-      and is_as_asked
-      and last wav.header(rate, length) returned _
-      and rate == contents.rate
-      and length == plan.length
-      and any io.read(from, _) returned input {
-        from == file.path() and image.decode(input) == contents
-      }
   }
 }
 
