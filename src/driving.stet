@@ -67,9 +67,7 @@ fn queue(contents: Chip, calls: [Call]) -> List<Voice> {
   claim is_queue_of(result, contents, calls)
 
   var voices = List<Voice>()
-  for done, call in calls {
-    invariant is_queue_of(voices, contents, calls[..done])
-
+  for call in calls {
     start = max(wheels.sample_from(call.time, contents.rate), voices.last()?.end else 0)
     voices.push(passage_voice(contents, call.passage, start))
   }

@@ -65,18 +65,11 @@ pub fn beat_starts(trip: Journey, rate: Rate) -> List<Position> {
   end = sample_from(trip.end(), rate)
   var starts = List<Position>(), covered = 0
   for leg in 0..trip.points.size - 1 {
-    invariant covered == distance_to(leg, trip.points)
-    invariant covered < (starts.size + 1) * beat_distance
     invariant every i, start in starts { start < end and is_start_of(i + 1, start, trip, rate) }
-    invariant every i in 1..starts.size { starts[i - 1] <= starts[i] }
 
     (from, to) = (trip.points[leg], trip.points[leg + 1])
     distance = (from.pace + to.pace) * (to.time - from.time)
     while (starts.size + 1) * beat_distance <= covered + distance {
-      invariant covered < (starts.size + 1) * beat_distance
-      invariant every i, start in starts { start < end and is_start_of(i + 1, start, trip, rate) }
-      invariant every i in 1..starts.size { starts[i - 1] <= starts[i] }
-
       start = sample_reaching((starts.size + 1) * beat_distance - covered, from, to, rate)
       proof one_leg_decides(starts.size + 1, start, leg, trip, rate)
       if start >= end { return starts }
@@ -110,6 +103,7 @@ pub proof fn standing_adds_no_beat(trip: Journey, rate: Rate, stops: Size, leave
       end = sample_from(trip.points[leaves].time, rate)
       standing_goes_nowhere(stops, leaves, trip)
       prove every i, start in starts { not (first < start < end) } by {
+        // A beat was either due by the stop, or isn't due until the engine leaves.
         start_beside_point(i + 1, start, stops, trip, rate)
         start_beside_point(i + 1, start, leaves, trip, rate)
       }

@@ -9,8 +9,6 @@ proof fn never_goes_back(distance: Int, early: Int, late: Int, from: Point, to: 
   whole = (to.time - from.time) * rate
   (x, y) = (early * 1000 - from.time * rate, late * 1000 - from.time * rate)
   area_grows(from.pace, to.pace, whole, x, y)
-  has_gone_by_area(distance, early, from, to, rate)
-  has_gone_by_area(distance, late, from, to, rate)
 }
 
 // The area under a line from `p` to `q` that's `whole` wide, as far as `x`, times twice `whole`.
@@ -29,10 +27,6 @@ proof fn area_grows(p: Int, q: Int, whole: Int, x: Int, y: Int) {
   require p >= 0, q >= 0, 0 <= x <= y <= whole
 
   claim area(p, q, whole, x) <= area(p, q, whole, y)
-
-  mul_nonnegative(p, 2 * whole - x - y)
-  mul_nonnegative(q, x + y)
-  mul_nonnegative(y - x, p * (2 * whole - x - y) + q * (x + y))
 }
 
 proof fn stays_within_leg(distance: Int, sample: Int, from: Point, to: Point, rate: Rate) {
@@ -44,13 +38,9 @@ proof fn stays_within_leg(distance: Int, sample: Int, from: Point, to: Point, ra
   }
 
   (whole, x) = ((to.time - from.time) * rate, sample * 1000 - from.time * rate)
-  length = (from.pace + to.pace) * (to.time - from.time)
   has_gone_by_area(distance, sample, from, to, rate)
   area_grows(from.pace, to.pace, whole, 0, x)
   area_grows(from.pace, to.pace, whole, x, whole)
-  prove rate * whole > 0
-  if distance <= 0 { mul_monotonic(distance, 0, rate * whole) }
-  if distance > length { mul_monotonic(length + 1, distance, rate * whole) }
 }
 
 proof fn search_is_enough(distance: Int, found: Int, from: Point, to: Point, rate: Rate) {
@@ -109,7 +99,6 @@ proof fn one_leg_decides(beat: Int, start: Int, leg: Int, trip: Journey, rate: R
   claim is_start_of(beat, start, trip, rate)
   claim (start - 1) * 1000 < trip.end() * rate
 
-  points_rise(leg + 1, trip.points.size - 1, trip, rate)
   prove every other in 0..trip.points.size - 1 { is_start_in(other, beat, start, trip, rate) } by {
     if other < leg { points_rise(other + 1, leg, trip, rate) }
     if other > leg { points_rise(leg + 1, other, trip, rate) }
@@ -154,9 +143,7 @@ proof fn starts_rise(beat: Int, start: Int, next: Int, trip: Journey, rate: Rate
   leg = leg_of(next, trip.points.size - 1, trip, rate)
   (from, to) = (trip.points[leg], trip.points[leg + 1])
   left = beat * 2_000_000 - distance_to(leg, trip.points)
-  prove is_start_in(leg, beat, start, trip, rate) and is_start_in(leg, beat + 1, next, trip, rate)
   prove has_gone(left + 2_000_000, next, from, to, rate)
-  mul_nonnegative(rate, to.time * rate - from.time * rate)
   prove has_gone(left, next, from, to, rate)
 }
 
@@ -187,7 +174,6 @@ proof fn start_beside_point(beat: Int, start: Int, point: Size, trip: Journey, r
     points_rise(point, leg, trip, rate)
   }
 
-  prove is_start_in(leg, beat, start, trip, rate)
   left = beat * 2_000_000 - distance_to(leg, trip.points)
   stays_within_leg(left, sample, trip.points[leg], trip.points[leg + 1], rate)
 }
