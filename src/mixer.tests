@@ -178,16 +178,13 @@ fn as_recorded(contents: Chip, trip: Journey) -> Chip {
 
 // Writes the called passages over the plain mixer's beats, each on the first samples that are free.
 fn plain_drive(contents: Chip, trip: Journey) -> List<i16> {
-  var output = plain_mix(as_recorded(contents, trip), 100), taken = Set<Int>()
+  var output = plain_mix(as_recorded(contents, trip), 100), first_free = 0
   for call in trip.calls {
-    var at = (call.time * contents.rate).ceil_div(1000)
-    while taken.has(at) { at += 1 }
+    at = max((call.time * contents.rate).ceil_div(1000), first_free)
     sound = contents.passages[call.passage].sound
-    output.grow_to(at + sound.length, 0)
-    for age in 0..sound.length {
-      output[at + age] = i16(plain_sound_at(sound, age))
-      taken.add(at + age)
-    }
+    first_free = at + sound.length
+    output.grow_to(first_free, 0)
+    for age in 0..sound.length { output[at + age] = i16(plain_sound_at(sound, age)) }
   }
 
   output
