@@ -1,10 +1,7 @@
 # Notes
 
 ## Open questions
-- **May `drive --score` list a journey that's too long for a WAV file?** It does, since it writes none. The alternative is to exit with 1, as `-o` does.
-- **Is a background enough to pack?** A recording with no beats and no mark is refused, even with `--background`. The alternative is an image that can only simmer.
-- **Is a background's 0.1 s measured before or after its ends go to the nearest sample?** Either will do, so `0-0.1` is taken at 11,025 Hz, where it's half a sample short. The alternative is to go by the samples alone.
-- **Is the tail of a silenced beat heard once the passage ends?** It is in `drive`, as in `play`. The alternative is to wait for the next beat.
+- **Should a passage be heard while the sound is off?** The ticket asks for silence then, but rule 8 says that every called passage is heard whole, and the ticket doesn't lift it. So a passage sounds at its usual time and to its end, even if it's called in a tunnel, waits its turn into one, or is under way at `sound off`. All the other samples are 0. The alternatives are to silence it, which needs an exception to rule 8, to hold it back until the sound is on, or to refuse such a journey.
 
 ## Rules that must always hold
 1. The bank, the score and the background together fit the chip's memory. If they can't, I'm told so and nothing is written.
@@ -15,6 +12,7 @@
 6. A damaged file is refused, and my recording is never overwritten.
 7. On a journey the beats never drift from the wheels. Each starts on exactly its sample, however long the journey, and standing still adds none.
 8. Every passage that I call is heard whole and alone.
+9. Switching the sound off and on never moves a beat, or changes which example and gain it takes.
 
 ## Other rules
 - A recording's sample rate has to be from 1,000 to 1,000,000 Hz. It's cut to 16 bits, and floats beyond full scale are clipped. A WAV file that's shorter than its header says is refused. So is one with anything after its samples but whole chunks, an ID3 or APE tag, or zeros, since that may be more of the recording.
@@ -27,15 +25,18 @@
 - No beat, passage or background is dropped to save memory. If they don't fit with one example, the refusal says how much would do.
 - A gain matches the loudness of a beat's first 40 ms, not counting a steady offset, in steps of 0.38 dB, and stops at 48 dB either way.
 - A beat whose first 40 ms overlap a passage isn't stored as an example, unless all beats are like that, and then pieces of the whistle can be heard as beats. Its gain makes it no louder than the last clear beat before it, or else the first one after.
-- A passage keeps the beats that were recorded in it, at their recorded speed. They're in the score too, and the score's beats are silent while a passage sounds.
+- A passage keeps the beats that were recorded in it, at their recorded speed. They're in the score too, and the score's beats are silent while a passage sounds. The tail of a silenced beat is heard once the passage ends, in `play` and in `drive`.
 - Whistles aren't found automatically. Marks go to the nearest sample, and ones that overlap are joined. One that goes past the end or holds no sample is refused.
-- A background may touch a mark, and may end where a beat starts. Nothing outside its own samples gets into it.
+- A background may touch a mark, and may end where a beat starts. Nothing outside its own samples gets into it. It's long enough if it's 0.1 s either as written or in samples, so `0-0.1` is taken at 11,025 Hz.
 - The background begins on the output's first sample, with no fade. Its repeats fade into each other along straight lines, over 20 ms rounded down to whole samples.
-- A recording with no beats is refused, unless it has a mark.
+- A recording with no beats is refused, unless it has a mark. A background isn't enough.
 - At another speed, a start is rounded down to a whole sample. A beat fades out over the 20 ms after the next one starts. If its example ends first, it fades over as long as the silence that follows, from 20 ms up to half its length. For the last beat, the end of the run or the journey stands for the next start.
 - A passage is never cut short. In `play` above speed 100 passages may overlap, and the output runs on to the last one's end. A sum beyond full scale is clipped.
 - A journey's numbers have no sign or exponent, and a fourth decimal is refused even if it's 0. Spaces or tabs part the words, and may begin any line. A comment needs a line of its own, and needn't be UTF-8. The first bad line is the one that's reported.
 - A journey with only comments and blank lines is empty. One that ends at time 0 and calls no passage gives a WAV file with no samples.
+- A sound line takes effect on the first sample at or after its time, with no fade. While the sound is off, every sample outside a passage is 0, and the beats and the background run on unheard.
+- A sound line that comes last sets the journey's end, as any line does, even if it switches nothing. The last pace holds until then.
+- `drive --score` has a row for every sound line, in the journey's order. On a tie these come first, then a passage, then a beat. It lists a journey even if that's too long for a WAV file.
 - `-o` replaces only an empty file, a chip image (even one that's damaged after its first 9 bytes), or a WAV file with just the header and size that `play` or `drive` gave it, even if I've since packed that file. It never replaces one of the command's own inputs. It refuses any other file, one that it can't read, and a block device such as a memory card. A character device is taken for a stream, and is written to. The path is checked once, so a file that's put there during the save is replaced.
 - A command that's interrupted leaves the old output, and may leave a hidden part of the new one beside it. The next save to that name removes it.
 - The same recording and options always give the same image.
