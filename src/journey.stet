@@ -1,4 +1,5 @@
-// Reads a journey, which says how fast the engine goes and when its passages are called.
+// Reads a journey, which says how fast the engine goes, when its passages are called, and when its
+// sound is switched off and on.
 must not panic
 
 pub type Milliseconds = Int where 0 <= it <= 86_400_000
@@ -9,17 +10,19 @@ pub type Pace = Int where 0 <= it <= 50_000
 // The pace changes evenly from each point to the next.
 pub data Point { time: Milliseconds, pace: Pace }
 pub data Call { time: Milliseconds, passage: Size }
+pub data Switch { time: Milliseconds, is_on: Bool }
 
 // The points run from time 0 to the journey's end.
-pub data Journey { points: List<Point>, calls: List<Call> }
+pub data Journey { points: List<Point>, calls: List<Call>, switches: List<Switch> = [] }
   where points.size > 0
     and points[0].time == 0
     and every i in 1..points.size { points[i - 1].time <= points[i].time }
+    and every i in 1..switches.size { switches[i - 1].time <= switches[i].time }
 
 pub fn Journey.end(self) -> Milliseconds { @points[@points.size - 1].time }
 
 pub table Mistake | message: Str {
-  bad_words       | "expected TIME pace BEATS, or TIME passage NUMBER"
+  bad_words       | "expected TIME pace BEATS, TIME passage NUMBER, TIME sound off or TIME sound on"
   bad_time        | "a time is from 0 to 86400 seconds, with three decimals at most"
   goes_back       | "its time is less than the one before"
   bad_pace        | "a pace is from 0 to 50 beats a second, with three decimals at most"
@@ -28,14 +31,14 @@ pub table Mistake | message: Str {
 
 pub type Problem = empty | bad_line(number: Size, Mistake)
 
-type Action = pace(Pace) | passage(Size)
+type Action = pace(Pace) | passage(Size) | sound(is_on: Bool)
 
 // Reads a journey for an image with that many passages.
 pub fn parse(text: Str, passage_count: Size) -> Journey fails Problem {
   claim if succeeds { result.calls.all(call => call.passage < passage_count) }
 
   var points: List<Point> = [Point { time: 0, pace: 0 }], calls = List<Call>()
-  var now: Milliseconds = 0
+  var switches = List<Switch>(), now: Milliseconds = 0
   for index, line in text.lines() {
     if line.is_blank() or line.trim_start().starts_with("#") { continue }
     (time, action) = parse_line(line, now, passage_count) catch mistake {
@@ -46,14 +49,15 @@ pub fn parse(text: Str, passage_count: Size) -> Journey fails Problem {
     match action {
       :pace(pace) => points.push(Point { time, pace })
       :passage(passage) => calls.push(Call { time, passage })
+      :sound(is_on) => switches.push(Switch { time, is_on })
     }
   }
 
-  if points.size == 1 and calls.is_empty() { fail :empty }
+  if points.size == 1 and calls.is_empty() and switches.is_empty() { fail :empty }
 
   // The last pace holds to the end.
   points.push(Point { time: now, pace: points[points.size - 1].pace })
-  Journey { points, calls }
+  Journey { points, calls, switches }
 }
 
 fn parse_line(line: Str, earliest: Milliseconds, passage_count: Size) -> (Milliseconds, Action)
@@ -69,6 +73,7 @@ fn parse_line(line: Str, earliest: Milliseconds, passage_count: Size) -> (Millis
       if number >= passage_count { fail :unknown_passage }
       (time, :passage(Size(number)))
     }
+    "sound" if last == "off" or last == "on" => (time, :sound(last == "on"))
     else => fail :bad_words
   }
 }

@@ -544,3 +544,14 @@ test "a journey may take no time, and its comments needn't be UTF-8" with scenar
       .contains("line 2:")
   })
 }
+
+test "a bad sound line is refused by its number" with scenarios {
+  expected = "expected TIME pace BEATS, TIME passage NUMBER, TIME sound off or TIME sound on"
+  with_tool(() => {
+    expect run_drive("small.chip", "1 pace 2\n\n2 sound low\n", "-o bad.wav")
+      == refusal(2, "trip.txt: line 3: {expected}")
+    expect read_file_bytes("bad.wav") is none
+    expect run_drive("small.chip", "2 sound off\n1.999 sound on\n", "--score")
+      == refusal(2, "trip.txt: line 2: its time is less than the one before")
+  })
+}
