@@ -31,6 +31,14 @@ pub fn schedule_journey(contents: Chip, trip: Journey) -> Schedule fails NoBeats
 
   claim if succeeds { is_queue_of(result.passages, contents, trip.calls) }
 
+  // Each sound line takes effect on the first sample at or after its time.
+  claim if succeeds {
+    result.switches.size == trip.switches.size and every i, switch in result.switches {
+      switch.start == (trip.switches[i].time * contents.rate).ceil_div(1000)
+        and switch.is_on == trip.switches[i].is_on
+    }
+  }
+
   // The output ends with the journey, or with the last passage if that's later.
   claim if succeeds {
     result.length == max(ending, result.passages.last()?.end else 0)
@@ -46,7 +54,11 @@ pub fn schedule_journey(contents: Chip, trip: Journey) -> Schedule fails NoBeats
   })
 
   passages = queue(contents, trip.calls)
-  Schedule { length: max(end, passages.last()?.end else 0), beats, passages }
+  switches = trip.switches.map(switch => {
+    Switching { start: wheels.sample_from(switch.time, contents.rate), is_on: switch.is_on }
+  })
+
+  Schedule { length: max(end, passages.last()?.end else 0), beats, passages, switches }
 }
 
 // Each passage starts when it's called, or else when the one before it ends. It's played to its

@@ -135,7 +135,7 @@ data PlayOptions {
 
 data DriveOptions {
   out: cli.FileOrDash?,  // the WAV file to write, or - for standard output
-  score: Bool,           // list every beat and passage, in place of the sound
+  score: Bool,           // list every beat, passage and sound line, in place of the sound
 } where score == (out is none), "exactly one of -o and --score is needed"
 
 type Rise = F64 where 0.0 < it <= 100.0, "has to be above 0, and at most 100"

@@ -555,3 +555,74 @@ test "a bad sound line is refused by its number" with scenarios {
       == refusal(2, "trip.txt: line 2: its time is less than the one before")
   })
 }
+
+fn with_siding_chip(scene: fn()) {
+  with_tool(() => {
+    write_file("e.wav", wav_file(humming_engine()))
+    expect run_command("{pack_humming} 0-0.1").stdout.lines() == [
+      "1.000 s at 8000 Hz in 6872 bytes",
+      "score: 4 beats, 16 bytes",
+      "example 0: 0.200 s, 1605 bytes, for 1 beat",
+      "example 1: 0.200 s, 1605 bytes, for 1 beat",
+      "example 2: 0.200 s, 1605 bytes, for 2 beats",
+      "passage 0: 0.150 s, 1209 bytes, from 0.850 s",
+      "background: 0.100 s, 805 bytes",
+    ]
+
+    scene()
+  })
+}
+
+const sidings = "0 pace 4\n0.6 sound off\n1.1 sound on\n1.5 pace 4\n"
+
+test "drive lists every sound line, and the beats that are silenced" with scenarios {
+  with_siding_chip(() => {
+    expect run_drive("e.chip", sidings, "--score").stdout.lines() == [
+      "sample\tseconds\tsound\tdB",
+      "2000\t0.250\texample 0\t0.0",
+      "4000\t0.500\texample 1\t0.0",
+      "4800\t0.600\tsound off\t-",
+      "6000\t0.750\texample 2\t0.0",
+      "8000\t1.000\texample 2\t0.0",
+      "8800\t1.100\tsound on\t-",
+      "10000\t1.250\texample 0\t0.0",
+    ]
+
+    ramp = "0 pace 0\n1 sound off\n1 sound off\n2 pace 2\n2.5 sound on\n"
+    expect run_drive("e.chip", ramp, "--score").stdout.lines()[1..] == [
+      "8000\t1.000\tsound off\t-",
+      "8000\t1.000\tsound off\t-",
+      "11314\t1.414\texample 0\t0.0",
+      "16000\t2.000\texample 1\t0.0",
+      "20000\t2.500\tsound on\t-",
+    ]
+
+    expect run_drive("e.chip", "1 sound off\n", "--score")
+      == CommandResult { stdout: "sample\tseconds\tsound\tdB\n8000\t1.000\tsound off\t-\n" }
+  })
+}
+
+test "on a tie the sound lines are listed first, in the journey's order" with scenarios {
+  with_siding_chip(() => {
+    tie =
+      "0 pace 2\n0.2 sound off\n0.5 sound on\n0.5 passage 0\n1 sound off\n1 sound on\n1.2 pace 2\n"
+    expect run_drive("e.chip", tie, "--score").stdout.lines()[1..] == [
+      "1600\t0.200\tsound off\t-",
+      "4000\t0.500\tsound on\t-",
+      "4000\t0.500\tpassage 0\t0.0",
+      "4000\t0.500\texample 0\t0.0",
+      "8000\t1.000\tsound off\t-",
+      "8000\t1.000\tsound on\t-",
+      "8000\t1.000\texample 1\t0.0",
+    ]
+
+    queued = "0 passage 0\n0 passage 0\n0 sound off\n0.15 sound on\n0.2 sound on\n"
+    expect run_drive("e.chip", queued, "--score").stdout.lines()[1..] == [
+      "0\t0.000\tsound off\t-",
+      "0\t0.000\tpassage 0\t0.0",
+      "1200\t0.150\tsound on\t-",
+      "1200\t0.150\tpassage 0\t0.0",
+      "1600\t0.200\tsound on\t-",
+    ]
+  })
+}

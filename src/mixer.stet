@@ -44,13 +44,18 @@ pub data Voice {
   gain: u8,
 }
 
+// Whether the sound is on from that sample, until it's switched again.
+pub data Switching { start: Time, is_on: Bool }
+
 // When each sound is played, at one speed or on one journey.
 pub type Schedule {
   pub readonly length: Time,
   pub readonly beats: List<Voice>,
   pub readonly passages: List<Voice>,
+  pub readonly switches: List<Switching>,
 }
   claim are_in_order(@beats) and are_in_order(@passages)
+  claim every i in 1..@switches.size { @switches[i - 1].start <= @switches[i].start }
 
 spec fn are_in_order(voices: [Voice]) -> Bool {
   every i in 1..voices.size { voices[i - 1].start <= voices[i].start }
@@ -101,6 +106,8 @@ pub fn schedule(contents: Chip, speed: Speed) -> Schedule {
       and voice.end <= result.length
   }
 
+  claim result.switches.is_empty()
+
   var length: Time = (contents.length * original_speed).ceil_div(speed)
   var beats = List<Voice>()
   for i, cue in contents.score {
@@ -121,7 +128,7 @@ pub fn schedule(contents: Chip, speed: Speed) -> Schedule {
     length = max(length, voice.end)
   }
 
-  Schedule { length, beats, passages }
+  Schedule { length, beats, passages, switches: [] }
 }
 
 // `next` is the next beat's start, or else the time when the wheels' run ends.

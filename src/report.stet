@@ -4,7 +4,7 @@ import ./chip { Chip }
 import ./image
 import ./journey
 import ./marks { BadBackground, BadMark, Mark }
-import ./mixer { Schedule, Time, Voice }
+import ./mixer { Schedule, Switching, Time, Voice }
 import ./packer { TooLarge }
 
 // Rounds down to the millisecond.
@@ -78,20 +78,33 @@ pub fn bad_journey(problem: journey.Problem) -> Text {
   }
 }
 
-// Lists the beats and the passages together, in order of time, with a passage first on a tie.
+// Lists the switches, the passages and the beats together by time, and in that order on a tie.
 pub fn score(plan: Schedule, rate: Rate) -> Text {
-  var text = "sample\tseconds\tsound\tdB\n", waiting = plan.passages[..]
-  for beat in plan.beats {
-    while waiting.first() is some(passage) and passage.start <= beat.start {
+  var text = "sample\tseconds\tsound\tdB\n"
+  var switches = plan.switches[..], passages = plan.passages[..], beats = plan.beats[..]
+  loop {
+    if switches.first() is some(switch)
+        and leads(switch.start, passages)
+        and leads(switch.start, beats) {
+      text.add(switch_line(switch, rate))
+      switches = switches[1..]
+    } else if passages.first() is some(passage) and leads(passage.start, beats) {
       text.add(score_line("passage", passage, rate))
-      waiting = waiting[1..]
+      passages = passages[1..]
+    } else {
+      beat = beats.first() else return text
+      text.add(score_line("example", beat, rate))
+      beats = beats[1..]
     }
-
-    text.add(score_line("example", beat, rate))
   }
+}
 
-  for passage in waiting { text.add(score_line("passage", passage, rate)) }
-  text
+// Whether none of the voices, which are in order, starts before that time.
+fn leads(start: Time, voices: [Voice]) -> Bool { voices.is_empty() or start <= voices[0].start }
+
+fn switch_line(switch: Switching, rate: Rate) -> Text {
+  state = if switch.is_on { "on" } else { "off" }
+  "{switch.start}\t{seconds(switch.start, rate)}\tsound {state}\t-\n"
 }
 
 fn score_line(kind: Str, voice: Voice, rate: Rate) -> Text {
