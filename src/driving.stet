@@ -88,7 +88,7 @@ fn queue(contents: Chip, calls: [Call]) -> List<Voice> {
 }
 
 // On any journey, every sample of a called passage is in the output as it's stored, with no beat,
-// background or other passage.
+// background or other passage. That holds even while the sound is off.
 pub proof fn call_is_heard_whole_and_alone(contents: Chip, trip: Journey, number: Size, age: Size) {
   require number < trip.calls.size
 
@@ -116,13 +116,14 @@ proof fn queue_stays_apart(voices: [Voice]) {
   }
 }
 
-// As `beat_keeps_its_pitch`, at any pace.
+// As `beat_keeps_its_pitch`, at any pace, while the sound is on.
 pub proof fn no_pace_changes_the_pitch(contents: Chip, trip: Journey, number: Size, age: Size) {
   claim if schedule_journey(contents, trip) returns plan and plan.beats.get(number) is some(beat) {
     cue = contents.score[number % contents.score.size]
     at = beat.start + age
     is_covered = plan.passages.any(voice => voice.sounds_at(at))
-    if is_alone(plan.beats, number, at) and at < beat.end - beat.fade and not is_covered {
+    is_heard = not is_covered and not is_off_at(plan.switches, at)
+    if is_alone(plan.beats, number, at) and at < beat.end - beat.fade and is_heard {
       own = with_gain(sample_of(contents.examples[cue.example], age), cue.gain)
       output_at(contents, plan, at) == (own + background_at(contents, at)).clamp(-32_768, 32_767)
     }

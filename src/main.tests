@@ -626,3 +626,14 @@ test "on a tie the sound lines are listed first, in the journey's order" with sc
     ]
   })
 }
+
+test "drive is silent in the sidings, and then carries on as it would have" with scenarios {
+  with_siding_chip(() => {
+    expect run_drive("e.chip", "0 pace 4\n1.5 pace 4\n", "-o usual.wav") == CommandResult {}
+    usual = saved_samples("usual.wav")
+    expect usual.size == 12_000 and usual[4799..=8800].all(sample => sample != 0)
+
+    expect run_drive("e.chip", sidings, "-o sidings.wav") == CommandResult {}
+    expect saved_samples("sidings.wav") == usual[..4800] + List.filled(4000, i16(0)) + usual[8800..]
+  })
+}

@@ -3,7 +3,7 @@
 // A sound is always played one sample per sample, so the wheel speed only moves its start. A beat
 // fades out as its example ends, or once the next beat has begun. While a passage sounds the beats
 // are silent, since it has the ones that were recorded with it. The background repeats under the
-// beats, and is silent when they are.
+// beats, and is silent when they are. Switching the sound off silences both, but never a passage.
 part driving
 
 import ./audio { Samples }
@@ -148,15 +148,22 @@ fn passage_voice(contents: Chip, number: Size, start: Time) -> Voice {
 }
 
 // The output's sample at a time. It's the sum of the passages if any sounds, or else of the beats
-// and the background.
+// and the background, unless the sound is off.
 pub spec fn output_at(contents: Chip, plan: Schedule, at: Int) -> Int {
   total = if plan.passages.any(voice => voice.sounds_at(at)) {
     sum_at(plan.passages, contents.passages.map(passage => passage.sound), at)
+  } else if is_off_at(plan.switches, at) {
+    0
   } else {
     sum_at(plan.beats, contents.examples, at) + background_at(contents, at)
   }
 
   total.clamp(-32_768, 32_767)
+}
+
+// The last switch by that time decides, and the sound is on until the first.
+spec fn is_off_at(switches: [Switching], at: Int) -> Bool {
+  switches.last_where(switch => switch.start <= at) is some(latest) and not latest.is_on
 }
 
 spec fn Voice.sounds_at(self, at: Int) -> Bool { @start <= at < @end }
@@ -308,6 +315,7 @@ pub fn play<E>(contents: Chip, plan: Schedule, emit: fn([i16]) fails E) {
 
     beats = voices_within(plan.beats, edit first_beat, from, to)
     add_voices(edit sums, from, beats, examples, proof_only(contents.examples))
+    clear_while_off(edit sums, from, plan.switches)
 
     // At a high speed passages can overlap, so all of them clear their places before any is added.
     sounding = voices_within(plan.passages, edit first_passage, from, to)
@@ -377,6 +385,29 @@ fn fill_with_background(edit sums: [Int], from: Time, contents: Chip, wave: [i16
     } else {
       wave[age]
     }
+  }
+}
+
+// Silences a block that begins at `from`, wherever the sound is off.
+fn clear_while_off(edit sums: [Int], from: Time, switches: [Switching]) {
+  proved require every i in 1..switches.size { switches[i - 1].start <= switches[i].start }
+
+  claim every i, sum in sums {
+    sum == if is_off_at(switches, from + i) { 0 } else { (old sums)[i] }
+  }
+
+  // Each round takes a stretch with no switch inside it.
+  var done: Size = 0
+  while done < sums.size {
+    passed = switches.partition_point(switch => switch.start <= from + done)
+    end = if switches.get(passed) is some(next) {
+      min(next.start - from, sums.size)
+    } else {
+      sums.size
+    }
+
+    if passed > 0 and not switches[passed - 1].is_on { sums[done..end].fill(0) }
+    done = end
   }
 }
 

@@ -176,9 +176,20 @@ fn as_recorded(contents: Chip, trip: Journey) -> Chip {
   Chip { ..contents, length, score, passages: [] }
 }
 
-// Writes the called passages over the plain mixer's beats, each on the first samples that are free.
+// Silences the plain mixer's beats where the sound is off. Then writes the called passages over
+// them, each on the first samples that are free.
 fn plain_drive(contents: Chip, trip: Journey) -> List<i16> {
   var output = plain_mix(as_recorded(contents, trip), 100), first_free = 0
+  var is_on = true, waiting = trip.switches[..]
+  for at, edit sample in output {
+    while waiting.first() is some(switch) and switch.time * contents.rate <= at * 1000 {
+      is_on = switch.is_on
+      waiting = waiting[1..]
+    }
+
+    if not is_on { sample = 0 }
+  }
+
   for call in trip.calls {
     at = max((call.time * contents.rate).ceil_div(1000), first_free)
     sound = contents.passages[call.passage].sound
@@ -190,7 +201,7 @@ fn plain_drive(contents: Chip, trip: Journey) -> List<i16> {
   output
 }
 
-type Line = pace(journey.Pace) | passage(u8)
+type Line = pace(journey.Pace) | passage(u8) | off | on
 
 test "a journey matches a plain mixer" (sketch: Sketch, lines: List<(u8, Line)>) {
   contents = sketch.chip()
@@ -202,6 +213,8 @@ test "a journey matches a plain mixer" (sketch: Sketch, lines: List<(u8, Line)>)
     action = match line {
       :passage(n) if contents.passages.size > 0 => "passage {n % contents.passages.size}"
       :pace(pace) if contents.score.size > 0 => "pace {pace / 1000}.{(pace % 1000).zero_pad(3)}"
+      :off => "sound off"
+      :on => "sound on"
       else => "pace 0"
     }
 
@@ -234,4 +247,50 @@ test "an image with no beats can go as far as the first that's due" {
   contents = Chip { ..engine(), score: [] }
   expect driven(contents, "0 pace 1\n1 pace 1") == List.filled(8000, i16(0))
   expect driven(contents, "0 pace 1\n1.001 pace 1") fails NoBeats {}
+}
+
+// A block is 2.048 s long here.
+test "a journey with sound lines matches a plain mixer across blocks" {
+  contents = Chip { ..engine(), background: ramp(1001) }
+  switches = each(
+    "0 sound off",
+    "2.048 sound off\n4.096 sound on",
+    "2.047 sound off\n2.049 sound on\n4.095 sound off\n8.193 sound on",
+    "1 sound off\n1 passage 1\n1.2 sound on\n1.3 sound off\n1.4 passage 0\n5 sound on",
+  )
+
+  text = "0 pace 7\n{switches}\n9 pace 2"
+  expect driven(contents, text) == plain_drive(contents, journey.parse(text, 2))
+}
+
+test "the sound goes off and on at the first sample from its time, in the middle of a beat" {
+  contents = Chip { ..engine(), rate: 44_100, background: ramp(2001) }
+  usual = driven(contents, "0 pace 10\n1 pace 10")
+  expect usual[4454..4720].all(sample => sample != 0)
+  expect driven(contents, "0 pace 10\n0.101 sound off\n0.107 sound on\n1 pace 10")
+    == usual[..4455] + List.filled(264, i16(0)) + usual[4719..]
+}
+
+test "of several sound lines at one time the last decides, and a repeated one changes nothing" {
+  contents = Chip { ..engine(), background: ramp(1001) }
+  (several, plain) = each(
+    ("1 sound off\n1 sound on", ""),
+    ("0 sound on\n1 sound on", ""),
+    ("1 sound off\n1 sound on\n1 sound off", "1 sound off"),
+    ("1 sound off\n1.5 sound off\n2 sound on", "1 sound off\n2 sound on"),
+  )
+
+  expect driven(contents, "0 pace 5\n{several}\n3 pace 9")
+    == driven(contents, "0 pace 5\n{plain}\n3 pace 9")
+}
+
+test "a called passage is heard whole even if the sound is off, with silence around it" {
+  contents = Chip { ..engine(), background: ramp(1001) }
+  whistles = expand(ramp(3000)) + expand(ramp(4000))
+  expect driven(contents, "0 pace 9\n0 sound off\n1 passage 0\n1 passage 1\n2 pace 9")
+    == List.filled(8000, i16(0)) + whistles + List.filled(1000, i16(0))
+
+  // The first is under way as the sound goes off, and the second is waiting.
+  expect driven(contents, "0 pace 9\n1 passage 0\n1 passage 1\n1.1 sound off\n2 pace 9")[8000..]
+    == whistles + List.filled(1000, i16(0))
 }
