@@ -25,3 +25,21 @@ grep -q 'too long' error
 # The whistle runs on for 1.5 s after the hour.
 printf '3000 pace 20\n3600 passage 0\n' > hour.txt
 [ "$("$PROGRAM" drive engine.chip hour.txt -o - | wc -c)" = $((70 + 2 * (3600 * 44100 + 66150))) ]
+
+# Switching the sound at every beat of a day adds its rows, and changes no other.
+awk 'BEGIN {
+  print "0 pace 50"
+  for (i = 1; i <= 4320000; i++) printf "%.2f sound %s\n", i / 50, i % 2 ? "off" : "on"
+}' > tunnels.txt
+"$PROGRAM" drive engine.chip tunnels.txt --score > tunnels.tsv
+[ "$(grep -c 'sound o' tunnels.tsv)" = 4320000 ]
+usual=$("$PROGRAM" drive engine.chip fast.txt --score | cksum)
+[ "$(grep -v 'sound o' tunnels.tsv | cksum)" = "$usual" ]
+
+# After an hour in the sidings, the last second is just what it would have been.
+printf '0 sound off\n3599 sound on\n3600 pace 20\n' > sidings.txt
+printf '3600 pace 20\n' > open.txt
+[ "$("$PROGRAM" drive engine.chip sidings.txt -o - | tail -c +71 | cksum)" = "$({
+  head -c $((2 * 3599 * 44100)) /dev/zero
+  "$PROGRAM" drive engine.chip open.txt -o - | tail -c $((2 * 44100))
+} | cksum)" ]
