@@ -133,3 +133,18 @@ pub proof fn no_pace_changes_the_pitch(contents: Chip, trip: Journey, number: Si
     }
   }
 }
+
+// Sound lines move no beat or passage, and change no example or gain. Where the latest one says off
+// and no passage sounds, the output is 0. Everywhere else it's what it would be without them.
+pub proof fn switching_only_silences(contents: Chip, trip: Journey, at: Size) {
+  claim if schedule_journey(contents, trip) returns plan
+      and schedule_journey(contents, Journey { ..trip, switches: [] }) returns usual {
+    latest = trip.switches.last_where(switch => switch.time * contents.rate <= at * 1000)
+    is_on = latest?.is_on else true
+    is_heard = is_on or plan.passages.any(voice => voice.sounds_at(at))
+    plan.beats == usual.beats
+      and plan.passages == usual.passages
+      and plan.length == usual.length
+      and output_at(contents, plan, at) == if is_heard { output_at(contents, usual, at) } else { 0 }
+  }
+}

@@ -40,6 +40,9 @@ pub fn parse(text: Str, passage_count: Size) -> Journey fails Problem {
   var points: List<Point> = [Point { time: 0, pace: 0 }], calls = List<Call>()
   var switches = List<Switch>(), now: Milliseconds = 0
   for index, line in text.lines() {
+    invariant every switch in switches { switch.time <= now }
+    invariant every i in 1..switches.size { switches[i - 1].time <= switches[i].time }
+
     if line.is_blank() or line.trim_start().starts_with("#") { continue }
     (time, action) = parse_line(line, now, passage_count) catch mistake {
       fail :bad_line(index + 1, mistake)

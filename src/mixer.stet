@@ -399,6 +399,10 @@ fn clear_while_off(edit sums: [Int], from: Time, switches: [Switching]) {
   // Each round takes a stretch with no switch inside it.
   var done: Size = 0
   while done < sums.size {
+    invariant every i, sum in sums {
+      sum == if i < done and is_off_at(switches, from + i) { 0 } else { (old sums)[i] }
+    }
+
     passed = switches.partition_point(switch => switch.start <= from + done)
     end = if switches.get(passed) is some(next) {
       min(next.start - from, sums.size)
