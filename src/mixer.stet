@@ -301,8 +301,10 @@ pub fn play<E>(contents: Chip, plan: Schedule, emit: fn([i16]) fails E) {
   for number in 0..plan.length.ceil_div(block_size) {
     invariant emit_block.calls.size == number
 
-    // No voice that an earlier block passed over can sound again.
+    // No beat that an earlier block passed over can sound again.
     invariant have_ended(plan.beats, first_beat, number * block_size)
+
+    // Nor can any such passage.
     invariant have_ended(plan.passages, first_passage, number * block_size)
 
     from = number * block_size

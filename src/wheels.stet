@@ -101,6 +101,8 @@ pub proof fn standing_adds_no_beat(trip: Journey, rate: Rate, stops: Size, leave
     if beat_starts(trip, rate) returns starts {
       first = sample_from(trip.points[stops].time, rate)
       end = sample_from(trip.points[leaves].time, rate)
+
+      // The wheels have gone no further when the engine leaves than when it stopped.
       standing_goes_nowhere(stops, leaves, trip)
       prove every i, start in starts { not (first < start < end) } by {
         // A beat was either due by the stop, or isn't due until the engine leaves.
