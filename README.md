@@ -15,11 +15,11 @@ Reduces a long locomotive recording to a small bank of real exhaust beats and a 
 |-|-|-|
 | `pack --memory SIZE` | The chip's memory. What the score, the passages and the background leave is filled with examples. | 64K |
 | `pack --mark FROM-TO` | A whistle or other passage that keeps its own sound, in seconds. It can be repeated. One that's too high for the bank's rate is stored at a higher rate, and takes more memory. | none |
-| `pack --background FROM-TO` | A stretch of at least 0.1 s, with no mark and no beat's start in it. `play` and `drive` repeat it under the beats, except while a passage sounds. It's stored whole, at a rate that's chosen as a mark's is. | none |
+| `pack --background FROM-TO` | A stretch of at least 0.1 s, with no mark and no beat's start in it. `play` and `drive` repeat it under the beats, except while a passage sounds or the sound is off. It's stored whole, at a rate that's chosen as a mark's is. | none |
 | `pack --bank-rate HZ` | The lowest sample rate to store sounds at. Higher is brighter, with room for fewer. | 11025 |
 | `pack`, `beats --rise DB` | How much louder the sound gets at a beat. Lower it if beats are missed, and raise it if clanks are taken for beats. | 4 |
 | `play --speed PERCENT` | The wheel speed, from 1 to 10000. | 100 |
-| `drive --score` | Lists every start, with the silenced beats too, in place of `-o`. | off |
+| `drive --score` | Lists every start and sound line, with the silenced beats too, in place of `-o`. | off |
 
 A recording is a PCM or float WAV file, and is mixed down to mono. A beat takes about 4 bytes of score, and a second of stored sound about 11 KB. Packing an hour at 44,100 Hz takes a second or two, and twice a 16-bit file's size in RAM.
 
@@ -35,17 +35,22 @@ The exit code is 1 if the job can't be done (too little memory, no beats, or too
 For someone building the chip, the top of src/image.stet gives its memory layout, and `plain_mix` in src/mixer.tests is the mixer in its shortest form. An image with a background is refused by a chuff from before `--background`.
 
 ## Journeys
-    # Stand, whistle and pull away.
+    # Stand, whistle, pull away and go through a tunnel.
     2 passage 0
     5 pace 0
     25 pace 4.5
+    40 sound off
+    55.5 sound on
+    60 pace 4.5
 
 Each line has a time, from 0 to 86400 seconds and never less than the one before. A pace is from 0 to 50 beats a second. Both have three decimals at most.
 
 - The pace starts at 0, changes evenly towards each pace line, and holds after the last. Two paces at one time make a step.
 - A beat starts whenever the pace has added up to another whole one. The beats take the score's examples and gains in order, and then start over.
 - A passage is called by its number in `show`, and waits its turn if another is sounding. Meanwhile the beats and the background run on silently.
-- The sound ends at the last line's time, or with the last passage if that's later.
+- The sound is on at first. `sound off` and `sound on` switch it at once, and of several at one time the last decides. While it's off the output is silent, but the beats and the background run on unheard.
+- **A called passage is heard whole even while the sound is off.** To keep a tunnel silent, call none that would sound in it.
+- The output ends at the last line's time, or with the last passage if that's later.
 
 A WAV file holds about 13.5 hours at 44,100 Hz, and mixing that takes about 15 s. Listing a whole day at 50 beats a second takes 2 s and 320 MB of RAM.
 
@@ -57,10 +62,11 @@ Each of these is about a command that runs to its end, and is followed by where 
 - **Starts are exact.** The saved score has each detected beat on its own sample, and no others. The mixer starts it on that sample at speed 100, and at the scaled time at another speed, though it isn't heard while a passage sounds. The detected starts are in order and inside the recording. That they're the real beats, with none missed, is only tested.
 - **Each beat uses its closest example.** Each example is cut from a detected beat, lasts 400 ms at most, and has no marked part unless a mark overlaps the first 40 ms of every beat. No example, as it's stored, has a spectrum closer to a beat's than the one that its cue names. A beat's spectrum is taken of its own samples alone, at the bank's rate. The filter that thins those samples, turning them into codes, and working out a spectrum are only tested.
 - **A whistle keeps its own sound.** The saved passages hold every marked sample and no others, and each is cut from its own place in the recording. The mixer gives a passage back as it's stored, with no beat, fade or gain. Only another passage can overlap it, and only in `play` above speed 100. Filtering and coding its samples, and choosing a rate that keeps at least half of its power, are only tested.
-- **The background is kept whole.** `pack` stores just the stretch that you give, cut from its own samples alone, and only if it's long enough, inside the recording, and clear of the marks and the beats' starts. Wherever no passage sounds, the mixer adds it as it's stored, with a 20 ms fade between repeats, at any speed or pace. That `pack` checks it against the right marks and beats, filtering and coding its samples, and choosing its rate are only tested.
+- **The background is kept whole.** `pack` stores just the stretch that you give, cut from its own samples alone, and only if it's long enough, inside the recording, and clear of the marks and the beats' starts. Wherever the sound is on and no passage sounds, the mixer adds it as it's stored, with a 20 ms fade between repeats, at any speed or pace. That `pack` checks it against the right marks and beats, filtering and coding its samples, and choosing its rate are only tested.
 - **The beats never drift from the wheels.** On any journey and at any rate, beat k starts on the first sample by whose time the pace has added up to k, with the score's next example and gain. None that's due before the end is left out, and there are no others. While the engine stands, none starts after the first sample, which may have one that fell due as it stopped. Reading the journey's text, and printing `--score`, are only tested.
-- **A called passage is heard whole and alone.** It starts when it's called, or when the one before it ends. Each of its samples is in the output as it's stored, with no beat, background or other passage.
-- **No speed or pace changes the pitch.** `play` and `drive` mix the image that you name, at the speed or on the journey that you ask for, and each sample is just what the schedule gives (`output_at` in src/mixer.stet). A beat that sounds alone adds the same samples to the background at every speed and pace, until it fades. Just how long it fades for, the table of gains, the WAV header's bytes, and joining the mixer's blocks into the file are only tested.
+- **A called passage is heard whole and alone.** It starts when it's called, or when the one before it ends. Each of its samples is in the output as it's stored, with no beat, background or other passage, even while the sound is off.
+- **Switching the sound off only silences.** A sound line takes effect on the first sample at or after its time, and the last one by then decides. While the sound is off, every sample outside a passage is 0. All the others are just what a journey with the same paces, calls and end gives without sound lines, and no beat moves or takes another example or gain. Reading the sound lines, that they leave the paces alone, and their rows in `--score` are only tested.
+- **No speed or pace changes the pitch.** `play` and `drive` mix the image that you name, at the speed or on the journey that you ask for, and each sample is just what the schedule gives (`output_at` in src/mixer.stet). While the sound is on, a beat that sounds alone adds the same samples to the background at every speed and pace, until it fades. Just how long it fades for, the table of gains, the WAV header's bytes, and joining the mixer's blocks into the file are only tested.
 - **No file is replaced unchecked.** No command changes a file except by saving its output, after the check of that path has let it go. The check never passes a block device, or takes a text file for an image. That it tells chuff's own files from a recording is only tested. A file that's put there after the check isn't noticed.
 - **Bad files.** No WAV file, chip image or journey can crash its reader, short of running out of RAM. No image is accepted unless its checksum matches. That damage is noticed is only tested, with every flipped bit and every cut of a small image.
 - **Companding** changes a sample by at most a thirty-second of its size, plus 8 in 32,768. That its codes are those of G.711 is only tested.
