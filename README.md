@@ -55,20 +55,25 @@ Each line has a time, from 0 to 86400 seconds and never less than the one before
 A WAV file holds about 13.5 hours at 44,100 Hz, and mixing that takes about 15 s. Listing a whole day at 50 beats a second takes 2 s and 320 MB of RAM.
 
 ## What's proved
-Each of these is about a command that runs to its end, and is followed by where its proof stops.
+Each rule is about a command that runs to its end, and says where its proof stops. They all rely on four jobs that are only tested:
+- reading the right values from a WAV file, a journey and the options
+- filtering the right samples of a sound to the bank's rate, and storing them as eight-bit codes
+- writing the mixer's samples into a WAV file
+- printing the lists and the summary
 
+The rules:
 - **It fits.** An image that `pack` saves, with its background, is never larger than `--memory`. That `pack` only refuses a memory that's too small is only tested.
-- **The file holds what was packed.** Every chip reads back from its image unchanged. The image that `pack` saves was made from the recording and the options that you gave. Reading the WAV file and the options' text is only tested.
-- **Starts are exact.** The saved score has each detected beat on its own sample, and no others. The mixer starts it on that sample at speed 100, and at the scaled time at another speed, though it isn't heard while a passage sounds. The detected starts are in order and inside the recording. That they're the real beats, with none missed, is only tested.
-- **Each beat uses its closest example.** Each example is cut from a detected beat, lasts 400 ms at most, and has no marked part unless a mark overlaps the first 40 ms of every beat. No example, as it's stored, has a spectrum closer to a beat's than the one that its cue names. A beat's spectrum is taken of its own samples alone, at the bank's rate. The filter that thins those samples, turning them into codes, and working out a spectrum are only tested.
-- **A whistle keeps its own sound.** The saved passages hold every marked sample and no others, and each is cut from its own place in the recording. The mixer gives a passage back as it's stored, with no beat, fade or gain. Only another passage can overlap it, and only in `play` above speed 100. Filtering and coding its samples, and choosing a rate that keeps at least half of its power, are only tested.
-- **The background is kept whole.** `pack` stores just the stretch that you give, cut from its own samples alone, and only if it's long enough, inside the recording, and clear of the marks and the beats' starts. Wherever the sound is on and no passage sounds, the mixer adds it as it's stored, with a 20 ms fade between repeats, at any speed or pace. That `pack` checks it against the right marks and beats, filtering and coding its samples, and choosing its rate are only tested.
-- **The beats never drift from the wheels.** On any journey and at any rate, beat k starts on the first sample by whose time the pace has added up to k, with the score's next example and gain. None that's due before the end is left out, and there are no others. While the engine stands, none starts after the first sample, which may have one that fell due as it stopped. Reading the journey's text, and printing `--score`, are only tested.
+- **The file holds what was packed.** The image is made from the recording and the options that you gave, and reads back unchanged.
+- **Starts are exact.** The saved score has each detected beat on its own sample, and no others. The mixer starts it on that sample at speed 100, and at the scaled time at another speed, though it isn't heard while a passage sounds. That the detected beats are the real ones, with none missed, is only tested.
+- **Each beat uses its closest example.** No stored example has a spectrum closer to the beat's. Each example is cut from a detected beat, and lasts 400 ms at most. It has no marked part, unless a mark overlaps the first 40 ms of every beat. Working out a spectrum and choosing which beats to store are only tested. So the closest example may not be close: in a long recording, a rare kind of beat can be left without one.
+- **A whistle keeps its own sound.** The saved passages cover just the stretches that you mark. The mixer plays each from its own stored sound, with no beat, fade or gain. Only another passage can overlap it, and only in `play` above speed 100. How much it sounds like the recording is only tested. A high whistle can lose about three quarters of its power and gain a false tone, unless you raise `--bank-rate`.
+- **The background is kept whole.** `pack` stores just the stretch that you give, made from its own samples alone. Wherever the sound is on and no passage sounds, the mixer adds it as it's stored, with a 20 ms fade between repeats, at any speed or pace. Choosing its rate is only tested, and so is that `pack` refuses one with a mark or a beat's start in it.
+- **The beats never drift from the wheels.** On any journey and at any rate, beat k starts on the first sample by whose time the pace has added up to k, with the score's next example and gain. None that's due before the end is left out, and there are no others. Standing still adds none, though one that fell due as the engine stopped may start on the stop's first sample.
 - **A called passage is heard whole and alone.** It starts when it's called, or when the one before it ends. Each of its samples is in the output as it's stored, with no beat, background or other passage, even while the sound is off.
-- **Switching the sound off only silences.** A sound line takes effect on the first sample at or after its time, and the last one by then decides. While the sound is off, every sample outside a passage is 0. All the others are just what a journey with the same paces, calls and end gives without sound lines, and no beat moves or takes another example or gain. Reading the sound lines, that they leave the paces alone, and their rows in `--score` are only tested.
-- **No speed or pace changes the pitch.** `play` and `drive` mix the image that you name, at the speed or on the journey that you ask for, and each sample is just what the schedule gives (`output_at` in src/mixer.stet). While the sound is on, a beat that sounds alone adds the same samples to the background at every speed and pace, until it fades. Just how long it fades for, the table of gains, the WAV header's bytes, and joining the mixer's blocks into the file are only tested.
-- **No file is replaced unchecked.** No command changes a file except by saving its output, after the check of that path has let it go. The check never passes a block device, or takes a text file for an image. That it tells chuff's own files from a recording is only tested. A file that's put there after the check isn't noticed.
-- **Bad files.** No WAV file, chip image or journey can crash its reader, short of running out of RAM. No image is accepted unless its checksum matches. That damage is noticed is only tested, with every flipped bit and every cut of a small image.
+- **Switching the sound off only silences.** A sound line takes effect on the first sample at or after its time, and the last one by then decides. While the sound is off, every sample outside a passage is 0. No other sample changes, and no beat moves or takes another example or gain. That compares two journeys with the same paces, calls and end: a sound line that comes last can still make a journey longer. That reading a sound line leaves the paces alone is only tested.
+- **No speed or pace changes the pitch.** `play` and `drive` mix the image that you name, at the speed or on the journey that you ask for. While the sound is on, a beat that sounds alone adds the same samples to the background at every speed and pace, until it fades. Just how long it fades for, and how loud each gain is, are only tested.
+- **No file is replaced unchecked.** A command changes no file but its output, and checks that path first. The check never passes a block device, such as a memory card. That it refuses a recording, a text file or the command's own input is only tested. A file that's put there after the check isn't noticed.
+- **A bad file can't crash its reader,** whether it's a WAV file, a chip image or a journey, short of running out of RAM. No image is accepted unless its checksum matches. That damage is noticed is only tested, with every flipped bit and every cut of a small image.
 - **Companding** changes a sample by at most a thirty-second of its size, plus 8 in 32,768. That its codes are those of G.711 is only tested.
 
 ## What's only tested
