@@ -41,6 +41,14 @@ pub fn Track.add_tone(edit self, start: Size, end: Size, hertz: F64, peak: F64) 
   }
 }
 
+// Adds a tone that dies away. It begins at its peak, or so many turns later.
+pub fn Track.add_ring(edit self, start: Size, hertz: F64, peak: F64, decay: F64, turns: F64 = 0.0) {
+  for i in 0..min(@rate * 2 / 5, @signal.size - start) {
+    seconds = F64(i) / F64(@rate)
+    @signal[start + i] += peak * (-seconds / decay).exp() * (tau * (hertz * seconds + turns)).cos()
+  }
+}
+
 // A steady chord, with a tone in each band, that grows louder by so many decibels at each step.
 pub fn staircase(rate: Rate, length: Size, steps: [(Size, F64)]) -> Recording {
   var track = Track(rate, length)

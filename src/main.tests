@@ -637,3 +637,38 @@ test "drive is silent in the sidings, and then carries on as it would have" with
     expect saved_samples("sidings.wav") == usual[..4800] + List.filled(4000, i16(0)) + usual[8800..]
   })
 }
+
+// A beat, and then a whistle from 0.28 s to 0.8 s, whose note drops at 0.4 s.
+fn two_notes() -> Recording {
+  var track = Track(11_025, 9216)
+  track.add_ring(1103, 11_025.0 / 22.0, 40.0, 220.0 / 11_025.0)
+  track.add_tone(3087, 4410, 4000.0, 40.0)
+  track.add_tone(4410, 8820, 700.0, 30.0)
+  Recording { rate: 11_025, samples: track.recording().samples.map(steps => (steps + 64) * 256) }
+}
+
+test "a whistle gets the rate that its high note needs, or the memory for it is named"
+    with scenarios {
+  start = ["score: 3 beats, 12 bytes", "example 0: 0.179 s, 997 bytes, for 3 beats"].join("\n")
+  command = "pack notes.wav -o e.chip --bank-rate 4000"
+  with_tool(() => {
+    write_file("notes.wav", wav_file(two_notes()))
+    for options in ["--mark 0.28-0.8", "--mark 0.28-0.4 --mark 0.399-0.8 --memory 6778"] {
+      expect run_command("{command} {options}").stdout
+        == "0.835 s at 11025 Hz in 6778 bytes\n{start}\n"
+          + "passage 0: 0.520 s, 5742 bytes, from 0.280 s\n"
+    }
+
+    expect run_command("{command} --mark 0.28-0.8 --memory 6777") == refusal(
+      1,
+      "the chip has 6777 bytes, and this needs at least 6778 (header 27, score 12, passages 5742,"
+        + " one example 997)",
+    )
+
+    // Marks that only touch each get their own rate.
+    expect run_command("{command} --mark 0.28-0.4 --mark 0.4-0.8").stdout
+      == "0.835 s at 11025 Hz in 4582 bytes\n{start}\n"
+        + "passage 0: 0.120 s, 1332 bytes, from 0.280 s\n"
+        + "passage 1: 0.400 s, 2214 bytes, from 0.400 s\n"
+  })
+}

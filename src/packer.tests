@@ -324,3 +324,20 @@ test "in a thinned bank, no trace of the sounds beside the background gets into 
   expect without.background?.stride == 4
   expect pack(track.recording(), [], [], settings, span) == without
 }
+
+test "a whistle's short high note is heard, and so is the long low one after it" {
+  var track = Track(44_100, 220_500)
+  track.add_tone(44_100, 66_150, 7000.0, 16_000.0)
+  track.add_tone(66_150, 198_450, 700.0, 8000.0)
+  recording = track.recording()
+  marked = [Span { start: 44_100, end: 198_450 }]
+  output = played(pack(recording, [], marked, Settings { memory: 1 << 20, bank_rate: 11_025 }))
+  for (from, to) in [(44_100, 66_150), (66_150, 198_450)] {
+    expect (loudness(output[from..to]) - loudness(recording.samples[from..to])).abs() < 3.0
+  }
+
+  expect pack(recording, [], marked, Settings {
+    memory: 65_536,
+    bank_rate: 11_025,
+  }) fails TooLarge { passages: 77_184, .. }
+}
