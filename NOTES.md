@@ -17,7 +17,8 @@
 ## Other rules
 - A recording's sample rate has to be from 1,000 to 1,000,000 Hz. It's cut to 16 bits, and floats beyond full scale are clipped. A WAV file that's shorter than its header says is refused. So is one with anything after its samples but whole chunks, an ID3 or APE tag, or zeros, since that may be more of the recording.
 - `--memory` counts every byte of the image, with its header and checksum.
-- The bank's rate is the recording's, divided by the largest whole number that keeps it at or above `--bank-rate`. A passage or background that would lose over half of its power at that rate gets the largest divisor that keeps half. Start times count the recording's own samples.
+- The bank's rate is the recording's, divided by the largest whole number that keeps it at or above `--bank-rate`. Start times count the recording's own samples.
+- A passage or background gets the largest divisor, up to the bank's, that keeps half of its power and half of each loud tenth's. Power is measured before companding, and without the stretch's own steady offset. A sample belongs to the tenth that its time falls in.
 - Any sudden rise counts as a beat, even a clank or the start of a whistle. Of two rises within about 30 ms, only the larger counts, and it can hide one that's under 50 ms away. One in the recording's last 20 ms may be missed. A recording that begins in a beat's tail has a beat at its start, and at a rate as low as 1,000 Hz, steady noise is taken for beats.
 - An example lasts until the next beat or marked passage, and for 400 ms at most. Steady sound is only kept between beats by `--background`.
 - "Closest" is the least squared difference between spectra of 16 bands in 6 slices of time, whatever the loudness. The beat is taken as it was recorded, at the bank's rate, and the example as it's stored, after companding. The earlier example wins a tie.

@@ -14,7 +14,7 @@ Reduces a long locomotive recording to a small bank of real exhaust beats and a 
 | Option | What it sets | Default |
 |-|-|-|
 | `pack --memory SIZE` | The chip's memory. What the score, the passages and the background leave is filled with examples. | 64K |
-| `pack --mark FROM-TO` | A whistle or other passage that keeps its own sound, in seconds. It can be repeated. One that's too high for the bank's rate is stored at a higher rate, and takes more memory. | none |
+| `pack --mark FROM-TO` | A whistle or other passage that keeps its own sound, in seconds. It can be repeated. One with a loud part that's too high for the bank's rate is stored at a higher rate, and takes more memory. | none |
 | `pack --background FROM-TO` | A stretch of at least 0.1 s, with no mark and no beat's start in it. `play` and `drive` repeat it under the beats, except while a passage sounds or the sound is off. It's stored whole, at a rate that's chosen as a mark's is. | none |
 | `pack --bank-rate HZ` | The lowest sample rate to store sounds at. Higher is brighter, with room for fewer. | 11025 |
 | `pack`, `beats --rise DB` | How much louder the sound gets at a beat. Lower it if beats are missed, and raise it if clanks are taken for beats. | 4 |
@@ -23,8 +23,10 @@ Reduces a long locomotive recording to a small bank of real exhaust beats and a 
 
 A recording is a PCM or float WAV file, and is mixed down to mono. A beat takes about 4 bytes of score, and a second of stored sound about 11 KB. Packing an hour at 44,100 Hz takes a second or two, and twice a 16-bit file's size in RAM.
 
-Three things to watch for:
-- A quiet squeal needs a higher `--bank-rate`. A high sound is lost if it's quieter than the rest of its passage.
+A passage or background is counted off in tenths of a second from its start, with any rest joined to the last. A tenth is loud if it has at least half of the passage's mean power. The passage is stored at the lowest rate that keeps half of its power, and half of each loud tenth's. If that doesn't fit, `pack` says how much memory it needs.
+
+Things to watch for:
+- A high sound in a passage or background can still be lost, unless you raise `--bank-rate`. That happens if its tenth isn't loud, or if it has no more than half of that tenth's power, as a squeal under a louder whistle or rumble has, or a very short chirp. A quiet note can also be kept by a mark of its own, which touches the next but doesn't overlap it.
 - Hum and steady offsets are kept in an example, and grow with a beat's gain. A beat 40 times as loud as its example turns an offset of 600 into a thump of 23,000.
 - Beats can be missed from about 24 a second, or sooner if they have long tails.
 

@@ -116,7 +116,7 @@ pub fn pack(
 
 // The sound of a marked place. It's optional so that a claim can ask about any place.
 fn passage_at(recording: Recording, span: Span, cutter: Sampler) -> Sound? {
-  cutter.fit_for(recording.samples, span).sound(recording.samples, span)
+  cutter.fit_for(recording.samples, span, recording.rate).sound(recording.samples, span)
 }
 
 // The same for a beat, whose sound comes from its own samples alone.
@@ -156,7 +156,7 @@ fn cut_passages(recording: Recording, marked: [Span], cutter: Sampler) -> List<P
 
   marked.map(span => Passage {
     start: span.start,
-    sound: cutter.fit_for(recording.samples, span).sound(recording.samples, span),
+    sound: cutter.fit_for(recording.samples, span, recording.rate).sound(recording.samples, span),
   })
 }
 
@@ -166,7 +166,7 @@ fn cut_background(recording: Recording, span: Span, cutter: Sampler) -> Sound {
   claim result.length == span.length()
 
   own = recording.samples[span.start..span.end]
-  cutter.fit_for(own, Span { start: 0, end: own.size }).sound_alone(own)
+  cutter.fit_for(own, Span { start: 0, end: own.size }, recording.rate).sound_alone(own)
 }
 
 fn cut_examples(

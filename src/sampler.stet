@@ -51,24 +51,44 @@ fn with_stride(stride: Stride) -> Sampler {
   Sampler { stride, taps: taps.map(tap => F32(tap / total)) }
 }
 
-// Returns a sampler that keeps at least half of the span's power. That's this one, unless the sound
-// is too high for it.
-pub fn Sampler.fit_for(self, samples: [i16], span: Span) -> Sampler {
+// Returns a sampler that keeps at least half of the power of the span, and of each loud tenth of a
+// second in it. That's this one, unless the sound is too high for it.
+pub fn Sampler.fit_for(self, samples: [i16], span: Span, rate: Rate) -> Sampler {
   claim result.stride <= @stride
 
-  whole = power_of(samples[span.start..span.end].map(sample => F32(sample)))
+  own = samples[span.start..span.end].map(sample => F32(sample))
+  whole = power_of(own)
+  loud = tenths(own.size, rate)
+    .map(tenth => (tenth, power_of(own[tenth.start..tenth.end])))
+    .filter(((_, power)) => power >= whole / 2.0)
+
   for stride in reverse 2..=@stride {
     finer = with_stride(stride)
-    if power_of(finer.thin(samples, span)) >= whole / 2.0 { return finer }
+    kept = finer.thin(samples, span)
+    keeps_loud_tenths = loud.all(((tenth, power)) => {
+      power_of(kept[tenth.start.ceil_div(stride)..tenth.end.ceil_div(stride)]) >= power / 2.0
+    })
+
+    if keeps_loud_tenths and power_of(kept) >= whole / 2.0 { return finer }
   }
 
   with_stride(1)
 }
 
+// Counts off that many samples in tenths of a second, with any rest joined to the last.
+fn tenths(length: Samples, rate: Rate) -> List<Span> {
+  count = max(10 * length / rate, 1)
+  List.filled_by(count, i => Span {
+    start: (i * rate).ceil_div(10),
+    end: if i + 1 == count { length } else { ((i + 1) * rate).ceil_div(10) },
+  })
+}
+
 // The mean square of a sound, without any steady offset.
 pub fn power_of(sound: [F32]) -> F32 {
-  offset = math.sum(sound) / F32(sound.size)
-  F32(sound.sum(value => F64(value - offset).powi(2)) / F64(sound.size))
+  // A sum of F32s is rounded, and would leave some power in a tenth that's only an offset.
+  offset = sound.sum(value => F64(value)) / F64(sound.size)
+  F32(sound.sum(value => (value - offset).powi(2)) / F64(sound.size))
 }
 
 // Returns the span's first sample and each stride after it, without the frequencies that are too

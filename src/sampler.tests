@@ -46,11 +46,33 @@ test "a steady offset stays steady, right to both ends" {
   expect thinned.all(value => value.round() == 9000.0)
 }
 
+fn stride_for(samples: [i16]) -> Stride {
+  Sampler(44_100, 11_025).fit_for(samples, Span { start: 0, end: samples.size }, 44_100).stride
+}
+
 test "a passage gets just enough samples to keep half of its power" {
   (hertz, peak, stride) = each((8000.0, 9000.0, 4), (8000.0, 11_000.0, 2), (5500.0, 15_000.0, 3))
   var track = Track(44_100, 2000)
   track.add_tone(0, 2000, 900.0, 10_000.0)
   track.add_tone(0, 2000, hertz, peak)
   samples = track.recording().samples.map(sample => sample / 10 + 9000)
-  expect Sampler(44_100, 11_025).fit_for(samples, Span { start: 0, end: 2000 }).stride == stride
+  expect stride_for(samples) == stride
+}
+
+test "tenths don't drift at a rate that ten doesn't divide, and any rest joins the last" {
+  ends = [1, 2204, 2205, 5000].map(length => tenths(length, 11_025).map(tenth => tenth.end))
+  expect ends == [[1], [2204], [1103, 2205], [1103, 2205, 3308, 5000]]
+}
+
+// With nine other tenths at 10,000, one has half of the mean power at 6,882.
+test "a tenth only has to be kept if it has half of the passage's mean power" {
+  (peak, stride) = each((6850.0, 4), (6910.0, 2))
+  var track = Track(44_100, 44_100)
+  track.add_tone(0, 4410, 7000.0, peak)
+  track.add_tone(4410, 44_100, 700.0, 10_000.0)
+  expect stride_for(track.recording().samples) == stride
+}
+
+test "a silent passage needs no higher rate, whatever its offset" (offset: i16) {
+  expect stride_for(List.filled(20_000, offset)) == 4
 }
