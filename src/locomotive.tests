@@ -35,9 +35,9 @@ pub fn Track.add_background(edit self, cutoff: F64, level: F64) {
   @add_noise(0, @signal.size, cutoff, _ => level)
 }
 
-pub fn Track.add_tone(edit self, start: Size, end: Size, hertz: F64, peak: F64) {
+pub fn Track.add_tone(edit self, start: Size, end: Size, hertz: F64, peak: F64, turns: F64 = 0.0) {
   for at in start..end {
-    @signal[at] += peak * (tau * hertz * F64(at - start) / F64(@rate)).sin()
+    @signal[at] += peak * (tau * hertz * F64(at - start) / F64(@rate) + tau * turns).sin()
   }
 }
 

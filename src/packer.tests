@@ -1,3 +1,4 @@
+import math
 import random
 import ./audio { Rate }
 import ./locomotive { Timbre, Track }
@@ -394,4 +395,35 @@ test "any tune gets the lowest rate that keeps half of each loud tenth, and of t
   alone =
     cutters.last_where(cutter => keeps_enough(own, rate, cutter.thin_alone(own), cutter.stride))
   expect pack(track.recording(), [], [], settings, span).background == alone?.sound_alone(own)
+}
+
+// The loudness of the 40 ms from `start`, through a fourth-order high-pass filter at 100 Hz.
+fn heard_loudness(samples: [i16], start: Size, rate: Rate) -> F64 {
+  var sound = samples[max(start - rate / 10, 0)..start + rate / 25].map(sample => F64(sample))
+  step = math.tau * 100.0 / F64(rate)
+  for damping in [0.765, 1.848] {
+    var low = 0.0, band = 0.0
+    for edit value in sound {
+      low += step * band
+      value -= low + damping * band
+      band += step * value
+    }
+  }
+
+  10.0 * sound.last_items(rate / 25).sum(value => value * value).log10()
+}
+
+test "equal beats in a gust of wind play as loud as the others" {
+  times = List.filled_by(600, i => Samples(11_025 + 22_050 * i))
+  var track = Track(44_100, 300 * 44_100)
+  for start in times { track.add_beat(start, :bright, level: 2000.0) }
+
+  // These two add up to 15 Hz, which swells to 10,000 and dies away.
+  track.add_tone(4 * 44_100, 6 * 44_100, 15.25, 5000.0, turns: -0.25)
+  track.add_tone(4 * 44_100, 6 * 44_100, 14.75, 5000.0, turns: 0.25)
+  settings = Settings { memory: each(8192, 65_536), bank_rate: 11_025 }
+  output = played(pack(track.recording(), times, [], settings))
+  heard = times.map(start => heard_loudness(output, start, 44_100))
+  usual = heard[12..].sum() / 588.0
+  for level in heard { expect (level - usual).abs() < 2.0 }
 }
