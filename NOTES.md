@@ -21,10 +21,12 @@
 - A passage or background gets the largest divisor, up to the bank's, that keeps half of its power and half of each loud tenth's. Power is measured before companding, and without the stretch's own steady offset. A sample belongs to the tenth that its time falls in.
 - Any sudden rise counts as a beat, even a clank or the start of a whistle. Of two rises within about 30 ms, only the larger counts, and it can hide one that's under 50 ms away. One in the recording's last 20 ms may be missed. A recording that begins in a beat's tail has a beat at its start, and at a rate as low as 1,000 Hz, steady noise is taken for beats.
 - An example lasts until the next beat or marked passage, and for 400 ms at most. Steady sound is only kept between beats by `--background`.
-- "Closest" is the least squared difference between spectra of 16 bands in 6 slices of time, whatever the loudness. The beat is taken as it was recorded, at the bank's rate, and the example as it's stored, after companding. The earlier example wins a tie.
+- "Closest" is the least squared difference between spectra of 16 bands in 6 slices of time, whatever the loudness. The beat is taken as it was recorded, at the bank's rate and without strong rumble, and the example as it's stored, after companding. The earlier example wins a tie.
 - The bank has at most 256 examples, and never two from beats with the same spectrum. In a very quiet recording, companding can change an example so much that no beat uses it.
 - No beat, passage or background is dropped to save memory. If they don't fit with one example, the refusal says how much would do.
-- A gain matches the loudness of a beat's first 40 ms, not counting a steady offset, in steps of 0.38 dB, and stops at 48 dB either way.
+- A gain matches the loudness of a beat's first 40 ms, not counting a steady offset or rumble, in steps of 0.38 dB, and stops at 48 dB either way.
+- Rumble is all that's below 20 Hz, and nothing from 30 Hz up. It's found from the 300 ms on each side of a beat as well. It's ignored if it has under a tenth of the energy of the beat's first 40 ms.
+- Rumble with over half the power of a beat's first 40 ms is taken out before the beat is compared or stored, along with any steady offset. Any other example is stored as it was recorded.
 - A beat whose first 40 ms overlap a passage isn't stored as an example, unless all beats are like that, and then pieces of the whistle can be heard as beats. Its gain makes it no louder than the last clear beat before it, or else the first one after.
 - A passage keeps the beats that were recorded in it, at their recorded speed. They're in the score too, and the score's beats are silent while a passage sounds. The tail of a silenced beat is heard once the passage ends, in `play` and in `drive`.
 - Whistles aren't found automatically. Marks go to the nearest sample, and ones that overlap are joined. One that goes past the end or holds no sample is refused.

@@ -27,6 +27,7 @@ A passage or background is counted off in tenths of a second from its start, wit
 
 Things to watch for:
 - A high sound in a passage or background can still be lost, unless you raise `--bank-rate`. That happens if its tenth isn't loud, or if it has no more than half of that tenth's power, as a squeal under a louder whistle or rumble has, or a very short chirp. A quiet note can also be kept by a mark of its own, which touches the next but doesn't overlap it.
+- Audible wind still counts as a beat's loudness, so a beat in a gust that you can hear plays too loud, or too soft if its example has the gust. Rumble below 20 Hz doesn't count, and where it's strong it's taken out of the example too, which would otherwise begin with a click. Thumps from 40 Hz up do count, though the deepest can lose about 1 dB.
 - Hum and steady offsets are kept in an example, and grow with a beat's gain. A beat 40 times as loud as its example turns an offset of 600 into a thump of 23,000.
 - Beats can be missed from about 24 a second, or sooner if they have long tails.
 

@@ -4,6 +4,7 @@ import ./audio { Rate, Recording, Samples }
 import ./chip { Cue, Sound }
 import ./groups
 import ./mulaw
+import ./rumble
 import ./sampler { Sampler, Span }
 import ./spectrum { Analyzer, Spectrum }
 
@@ -13,10 +14,18 @@ const max_beat_ms = 400
 // A beat's loudness is measured over this much of its start.
 const attack_ms = 40
 
+// Rumble is ignored if its energy, in the whole beat, is up to this share of the attack's. That's
+// about one step of gain.
+const faint_rumble: F32 = 0.1
+
+// It's taken out of the beat's sound if its power is over this share of the attack's. A deep
+// thump's own lowest part is less than that.
+const strong_rumble: F32 = 0.5
+
 pub data Beat {
   span: Span,
   spectrum: Spectrum,
-  level: F32,        // the RMS of its attack, and at least 1
+  level: F32,        // the RMS of its attack without rumble, and at least 1
   is_covered: Bool,  // whether a marked passage overlaps its attack
 }
 
@@ -53,11 +62,11 @@ pub fn measure(
     }
   }
 
-  // Its spectrum is that of its own samples alone, as the bank would keep them, at the bank's rate.
+  // Its spectrum is that of its own samples, as the bank would keep them, at the bank's rate.
   claim every beat in result {
-    recording.samples.slice(beat.span.start, beat.span.end) is some(own)
-      and beat.spectrum
-        == Analyzer(F64(recording.rate) / F64(cutter.stride)).spectrum(cutter.thin_alone(own))
+    beat.span.end <= recording.samples.size
+      and beat.spectrum == Analyzer(F64(recording.rate) / F64(cutter.stride))
+        .spectrum(hear(recording, beat.span, cutter).sound)
   }
 
   analyzer = Analyzer(F64(recording.rate) / F64(cutter.stride))
@@ -73,9 +82,9 @@ pub fn measure(
     }
 
     span = Span { start, end }
-    sound = cutter.thin_alone(recording.samples[start..end])
-    level = level_of(sound.first_items(attack.ceil_div(cutter.stride)))
-    Beat { span, spectrum: analyzer.spectrum(sound), level, is_covered }
+    heard = hear(recording, span, cutter)
+    level = max(heard.attack_power.sqrt(), 1.0)
+    Beat { span, spectrum: analyzer.spectrum(heard.sound), level, is_covered }
   })
 
   limit_covered_levels(edit beats)
@@ -95,7 +104,28 @@ fn limit_covered_levels(edit beats: [Beat]) {
   }
 }
 
-fn level_of(sound: [F32]) -> F32 { max(sampler.power_of(sound).sqrt(), 1.0) }
+pub data Heard { sound: List<F32>, attack_power: F32 }
+
+// Returns a beat's own samples at the bank's rate, and how loud they are. Strong rumble is taken
+// out of them, since an example that began in the middle of its wave would begin with a click.
+pub fn hear(recording: Recording, span: Span, cutter: Sampler) -> Heard {
+  own = cutter.thin_alone(recording.samples[span.start..span.end])
+  low = rumble.under(recording, span, cutter.stride)
+  calm = List.filled_by(own.size, i => own[i] - low.wave[i])
+
+  attack = audio.samples_in(attack_ms, recording.rate).ceil_div(cutter.stride)
+  audible = sampler.power_of(calm.first_items(attack))
+
+  // Rumble is judged by what taking it out removes, so the trace of a loud sound nearby doesn't
+  // count. Slow rumble hardly varies in a short beat, and only shows against the steady offset.
+  swing = sampler.power_about(own, low.offset) - sampler.power_about(calm, 0.0)
+  if swing > strong_rumble * audible { return Heard { sound: calm, attack_power: audible } }
+
+  removed = sampler.power_of(own) - sampler.power_of(calm)
+  has_rumble = removed * F32(own.size) > faint_rumble * audible * F32(attack)
+  attack_power = if has_rumble { audible } else { sampler.power_of(own.first_items(attack)) }
+  Heard { sound: own, attack_power }
+}
 
 // Returns the spectra of the sounds as the chip holds them, with the noise that companding adds.
 pub fn stored_spectra(sounds: [Sound], rate: Rate) -> List<Spectrum> {

@@ -61,3 +61,14 @@ test "a covered beat is no louder than the last clear one, or else the first" {
   beats = measured(track, List.filled_by(5, i => Samples(4410 * i)), passages)
   expect beats.map(beat => (beat.level / 100.0).round()) == [20.0, 20.0, 40.0, 40.0, 10.0]
 }
+
+test "only strong rumble is taken out of a beat's sound, and not a thump or a steady offset" {
+  (wind, is_changed) = each((0.0, false), (1000.0, false), (5000.0, true))
+  var track = Track(8000, 8000)
+  track.add_ring(4000, 40.0, 8000.0, 0.04, turns: each(0.0, 0.25))
+  track.add_tone(0, 8000, 15.0, wind)
+  samples = track.recording().samples.map(sample => sample + 9000)
+  heard =
+    hear(Recording { rate: 8000, samples }, Span { start: 4000, end: 5000 }, Sampler(8000, 8000))
+  expect (heard.sound != samples[4000..5000].map(sample => F32(sample))) == is_changed
+}

@@ -119,9 +119,9 @@ fn passage_at(recording: Recording, span: Span, cutter: Sampler) -> Sound? {
   cutter.fit_for(recording.samples, span, recording.rate).sound(recording.samples, span)
 }
 
-// The same for a beat, whose sound comes from its own samples alone.
+// The same for a beat, whose sound is its own samples, less any strong rumble.
 fn example_at(recording: Recording, span: Span, cutter: Sampler) -> Sound? {
-  cutter.sound_alone(recording.samples[span.start..span.end])
+  cutter.compand(beats.hear(recording, span, cutter).sound, span.length())
 }
 
 // Whether the examples are the sounds of the beats at these positions, in the same order. None of
@@ -183,7 +183,7 @@ fn cut_examples(
 
   sources.map(at => {
     span = measured[at].span
-    cutter.sound_alone(recording.samples[span.start..span.end])
+    cutter.compand(beats.hear(recording, span, cutter).sound, span.length())
   })
 }
 

@@ -87,7 +87,10 @@ fn tenths(length: Samples, rate: Rate) -> List<Span> {
 // The mean square of a sound, without any steady offset.
 pub fn power_of(sound: [F32]) -> F32 {
   // A sum of F32s is rounded, and would leave some power in a tenth that's only an offset.
-  offset = sound.sum(value => F64(value)) / F64(sound.size)
+  power_about(sound, sound.sum(value => F64(value)) / F64(sound.size))
+}
+
+pub fn power_about(sound: [F32], offset: F64) -> F32 {
   F32(sound.sum(value => (value - offset).powi(2)) / F64(sound.size))
 }
 
@@ -124,12 +127,16 @@ expect [-4, -3, -2, -1, 3, 4].map(at => mirrored([1, 2, 3], at)) == [3, 3, 2, 1,
 pub fn Sampler.sound(self, samples: [i16], span: Span) -> Sound {
   claim result.length == span.length() and result.stride == @stride
 
-  // The filter can overshoot full scale.
-  codes = @thin(samples, span).map(value => {
-    mulaw.compress(i16(value.round().to_int_clamped(-32_768, 32_767)))
-  })
+  @compand(@thin(samples, span), span.length())
+}
 
-  Sound { length: span.length(), stride: @stride, codes }
+// The same for a sound of that length that's already thinned.
+pub fn Sampler.compand(self, thinned: [F32], length: Samples) -> Sound {
+  claim result.length == length and result.stride == @stride
+
+  // A filter can overshoot full scale.
+  codes = thinned.map(value => mulaw.compress(i16(value.round().to_int_clamped(-32_768, 32_767))))
+  Sound { length, stride: @stride, codes }
 }
 
 // The filter reads past a span's ends. These two are given just a beat's own samples, so that
