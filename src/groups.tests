@@ -69,3 +69,37 @@ test "room that's freed by moving to a smaller example is used" {
 test "the first of two equally close examples wins" {
   expect closest(point(5), [point(9), point(6), point(4)]) == 1
 }
+
+// Each kind is loud in a cell of its own, and each beat differs a little in all of them.
+fn beat_of_kind(kind: Size, edit rng: random.Rng) -> Spectrum {
+  var cells: Spectrum = [0; 96]
+  for edit cell in cells { cell = u8(rng.below(4)) }
+  cells[kind] = 255
+  cells
+}
+
+test "with room for one of each, every kind gets an example, however rare and wherever it comes" {
+  var rng = random.new(u64(each(0..6)))
+  (common, rare) = (1 + rng.below(4), 1 + rng.below(4))
+  var kinds = List.filled_by(3000 + rng.below(3000), _ => Size(rng.below(common)))
+  for kind in common..common + rare {
+    at = rng.below(kinds.size + 1)
+    for _ in 0..=rng.below(10) { kinds.insert(at, kind) }
+  }
+
+  beats = kinds.map(kind => beat_of_kind(kind, edit rng))
+  chosen = choose(beats, List.filled(beats.size, Size(1)), common + rare, 256)
+  expect chosen.map(at => kinds[at]).sorted() == List.filled_by(common + rare, kind => Size(kind))
+}
+
+test "many odd beats don't take the examples of two common kinds that are more alike" {
+  var rng = random.new(1)
+  beats = List.filled_by(8000, at => {
+    var beat = beat_of_kind(if at < 100 { 1 } else { 0 }, edit rng)
+    if at < 100 { beat[3 + at % 90] = 60 } else { beat[2] = u8(at % 2 * 80) }
+    beat
+  })
+
+  chosen = choose(beats, List.filled(beats.size, Size(1)), 2, 256)
+  expect chosen.all(at => at >= 100) and chosen.map(at => at % 2).sorted() == [0, 1]
+}
