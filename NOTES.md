@@ -23,6 +23,7 @@
 - An example lasts until the next beat or marked passage, and for 400 ms at most. Steady sound is only kept between beats by `--background`.
 - "Closest" is the least squared difference between spectra of 16 bands in 6 slices of time, whatever the loudness. The beat is taken as it was recorded, at the bank's rate and without strong rumble, and the example as it's stored, after companding. The earlier example wins a tie.
 - The bank has at most 256 examples, and never two from beats with the same spectrum. In a very quiet recording, companding can change an example so much that no beat uses it.
+- Each new example is the one that brings the beats closest in all, for its bytes. From the ninth on, one that's unlike all the others counts ten times over.
 - No beat, passage or background is dropped to save memory. If they don't fit with one example, the refusal says how much would do.
 - A gain matches the loudness of a beat's first 40 ms, not counting a steady offset or rumble, in steps of 0.38 dB, and stops at 48 dB either way.
 - Rumble is all that's below 20 Hz, and nothing from 30 Hz up. It's found from the 300 ms on each side of a beat as well. It's ignored if it has under a tenth of the energy of the beat's first 40 ms.

@@ -29,6 +29,7 @@ Things to watch for:
 - A high sound in a passage or background can still be lost, unless you raise `--bank-rate`. That happens if its tenth isn't loud, or if it has no more than half of that tenth's power, as a squeal under a louder whistle or rumble has, or a very short chirp. A quiet note can also be kept by a mark of its own, which touches the next but doesn't overlap it.
 - Audible wind still counts as a beat's loudness, so a beat in a gust that you can hear plays too loud, or too soft if its example has the gust. Rumble below 20 Hz doesn't count, and where it's strong it's taken out of the example too, which would otherwise begin with a click. Thumps from 40 Hz up do count, though the deepest can lose about 1 dB.
 - Hum and steady offsets are kept in an example, and grow with a beat's gain. A beat 40 times as loud as its example turns an offset of 600 into a thump of 23,000.
+- A rare kind of beat can still go without an example, and then plays the closest one. Examples go where they help the most beats the most for their bytes, though from the ninth on, a kind that's unlike them all counts ten times over. So it happens if the memory only has room for the commoner kinds, if the rare one is much like another or has only a beat or two among thousands, or if over 256 kinds are rare. More `--memory` helps, and a mark always keeps its sound.
 - Beats can be missed from about 24 a second, or sooner if they have long tails.
 
 `-o` only replaces an empty file, a chip image, or a WAV file that `play` or `drive` wrote. Any other file might be a recording, so it's refused.
@@ -68,7 +69,7 @@ The rules:
 - **It fits.** An image that `pack` saves, with its background, is never larger than `--memory`. That `pack` only refuses a memory that's too small is only tested.
 - **The file holds what was packed.** The image is made from the recording and the options that you gave, and reads back unchanged.
 - **Starts are exact.** The saved score has each detected beat on its own sample, and no others. The mixer starts it on that sample at speed 100, and at the scaled time at another speed, though it isn't heard while a passage sounds. That the detected beats are the real ones, with none missed, is only tested.
-- **Each beat uses its closest example.** No stored example has a spectrum closer to the beat's. Each example is cut from a detected beat, and lasts 400 ms at most. It has no marked part, unless a mark overlaps the first 40 ms of every beat. Working out a spectrum and choosing which beats to store are only tested. So the closest example may not be close: in a long recording, a rare kind of beat can be left without one.
+- **Each beat uses its closest example.** No stored example has a spectrum closer to the beat's. Each example is cut from a detected beat, and lasts 400 ms at most. It has no marked part, unless a mark overlaps the first 40 ms of every beat. Working out a spectrum and choosing which beats to store are only tested. So the closest example may not be close, if a rare kind of beat is left without one.
 - **A whistle keeps its own sound.** The saved passages cover just the stretches that you mark. The mixer plays each from its own stored sound, with no beat, fade or gain. Only another passage can overlap it, and only in `play` above speed 100. How much it sounds like the recording is only tested. A high whistle can lose about three quarters of its power and gain a false tone, unless you raise `--bank-rate`.
 - **The background is kept whole.** `pack` stores just the stretch that you give, made from its own samples alone. Wherever the sound is on and no passage sounds, the mixer adds it as it's stored, with a 20 ms fade between repeats, at any speed or pace. Choosing its rate is only tested, and so is that `pack` refuses one with a mark or a beat's start in it.
 - **The beats never drift from the wheels.** On any journey and at any rate, beat k starts on the first sample by whose time the pace has added up to k, with the score's next example and gain. None that's due before the end is left out, and there are no others. Standing still adds none, though one that fell due as the engine stopped may start on the stop's first sample.

@@ -6,8 +6,19 @@ import parallel
 import random
 import ./spectrum { Distance, Spectrum, distance, squared_difference }
 
-// New examples are looked for among this many beats, since that takes quadratic time.
+// Looking for a new example takes quadratic time, so it's done among this many random beats, and up
+// to this many that are unlike them.
 const sample_size = 1024
+const max_outliers = 256
+
+// A beat that's this far from every example is of another kind. It's half as far as two pure tones.
+const other_kind = 255 * 255
+
+// Thousands of beats that each come a little closer would outweigh a few that play the wrong sound.
+// So once the common kinds have had this many examples, another kind is worth this many times more.
+const common_examples = 8
+const other_kind_factor = 10.0
+
 const max_rounds = 12
 
 pub spec fn is_closest(beat: Spectrum, examples: [Spectrum], at: Int) -> Bool {
@@ -38,9 +49,10 @@ pub fn choose(beats: [Spectrum], sizes: [Size], budget: Size, max_count: Size) -
 
   claim total_size(result, sizes) <= budget
 
-  sample = draw_sample(sizes)
-  sampled = sample.map(at => beats[at])
-  first = sample.filter(at => sizes[at] <= budget).min_by(at => total_distance(beats[at], sampled))
+  sample = draw_sample(beats, sizes)
+  first = sample.positions
+      .filter(at => sizes[at] <= budget)
+      .min_by(at => total_distance(beats[at], sample))
     else return []
 
   var bank = Bank { chosen: [first], spare: budget - sizes[first] }
@@ -53,9 +65,49 @@ pub fn choose(beats: [Spectrum], sizes: [Size], budget: Size, max_count: Size) -
   bank.chosen.sorted()
 }
 
+// Some beats that stand for them all.
+type Sample {
+  positions: List<Size>,
+  spectra: List<Spectrum>,
+  weights: List<Size>,  // how many beats each is the nearest to
+} where spectra.size == weights.size
+
+// Chance can miss a rare kind of beat, so this keeps adding the beat that's furthest from the
+// sample.
+fn draw_sample(beats: [Spectrum], sizes: [Size]) -> Sample {
+  var positions = random_positions(sizes)
+  drawn = positions.map(at => beats[at])
+  var nearest = parallel.map(beats, beat => closest(beat, drawn))
+  var distances = List.filled_by(beats.size, at => distance(beats[at], drawn[nearest[at]]))
+  for _ in 0..max_outliers {
+    furthest = distances.find_max_by(apart => apart) else break
+    if distances[furthest] == 0 { break }
+    move_nearer(edit nearest, edit distances, beats, beats[furthest], positions.size)
+    positions.push(furthest)
+  }
+
+  var weights = List.filled(positions.size, Size(0))
+  for number in nearest { weights[number] += 1 }
+  Sample { spectra: positions.map(at => beats[at]), positions, weights }
+}
+
+// Gives the sample's new member, which has that number, each beat that it's now the nearest to.
+simd fn move_nearer(
+  edit nearest: [Size],
+  edit distances: [Distance],
+  beats: [Spectrum],
+  member: Spectrum,
+  number: Size,
+) {
+  for at, beat in beats {
+    apart = distance(beat, member)
+    if apart < distances[at] { (nearest[at], distances[at]) = (number, apart) }
+  }
+}
+
 // Returns the positions of some beats, and always of the smallest. Taking every nth one could fall
 // in step with the wheels and miss a kind of beat. The fixed seed makes every run alike.
-fn draw_sample(sizes: [Size]) -> List<Size> {
+fn random_positions(sizes: [Size]) -> List<Size> {
   var positions = List.filled_by(sizes.size, at => Size(at)), rng = random.new(1)
   rng.shuffle(edit positions)
   positions.truncate(sample_size)
@@ -65,19 +117,26 @@ fn draw_sample(sizes: [Size]) -> List<Size> {
   positions
 }
 
-simd fn total_distance(example: Spectrum, beats: [Spectrum]) -> Int {
+simd fn total_distance(example: Spectrum, sample: Sample) -> Int {
   var total = 0
-  for beat in beats { total += distance(example, beat) }
+  for i, beat in sample.spectra { total += sample.weights[i] * distance(example, beat) }
   total
 }
 
 // How much closer the beats would come to an example, if this one were added.
-simd fn benefit(example: Spectrum, beats: [Spectrum], distances: [Distance]) -> Int {
-  require distances.size == beats.size
+simd fn benefit(example: Spectrum, sample: Sample, distances: [Distance]) -> Int {
+  require distances.size == sample.spectra.size
 
   var total = 0
-  for i, beat in beats { total += max(distances[i] - distance(example, beat), 0) }
+  for i, beat in sample.spectra {
+    total += sample.weights[i] * max(distances[i] - distance(example, beat), 0)
+  }
+
   total
+}
+
+fn least_distance(beat: Spectrum, examples: [Spectrum]) -> Distance {
+  distance(beat, examples[closest(beat, examples)])
 }
 
 type Bank { chosen: List<Size>, spare: Size }
@@ -90,17 +149,21 @@ pub spec fn total_size(chosen: [Size], sizes: [Size]) -> Int {
 }
 
 // Keeps adding the beat that does the most good for each of its bytes.
-fn Bank.grow(edit self, beats: [Spectrum], sizes: [Size], sample: [Size], max_count: Size) {
+fn Bank.grow(edit self, beats: [Spectrum], sizes: [Size], sample: Sample, max_count: Size) {
   claim @budget(sizes) == (old self).budget(sizes)
 
-  sampled = sample.map(at => beats[at])
   while @chosen.size < max_count {
     examples = @chosen.map(at => beats[at])
-    distances = sampled.map(beat => distance(beat, examples[closest(beat, examples)]))
+    distances = sample.spectra.map(beat => least_distance(beat, examples))
     spare = @spare
-    affordable = sample.filter(at => sizes[at] <= spare)
-    worths =
-      parallel.map(affordable, at => F64(benefit(beats[at], sampled, distances)) / F64(sizes[at]))
+    affordable = sample.positions.filter(at => sizes[at] <= spare)
+    worths = parallel.map(affordable, at => {
+      worth = F64(benefit(beats[at], sample, distances)) / F64(sizes[at])
+      is_favored =
+        examples.size >= common_examples and least_distance(beats[at], examples) >= other_kind
+      if is_favored { other_kind_factor * worth } else { worth }
+    })
+
     best = worths.find_max_by(worth => worth) else break
     if worths[best] == 0.0 { break }
     @spare -= sizes[affordable[best]]

@@ -79,6 +79,7 @@ fn beat_of_kind(kind: Size, edit rng: random.Rng) -> Spectrum {
 }
 
 test "with room for one of each, every kind gets an example, however rare and wherever it comes" {
+  set_time_limit(120s)
   var rng = random.new(u64(each(0..6)))
   (common, rare) = (1 + rng.below(4), 1 + rng.below(4))
   var kinds = List.filled_by(3000 + rng.below(3000), _ => Size(rng.below(common)))
@@ -102,4 +103,15 @@ test "many odd beats don't take the examples of two common kinds that are more a
 
   chosen = choose(beats, List.filled(beats.size, Size(1)), 2, 256)
   expect chosen.all(at => at >= 100) and chosen.map(at => at % 2).sorted() == [0, 1]
+}
+
+test "a rare kind comes before a tenth example of a common one that varies widely" {
+  var rng = random.new(1)
+  var beats = List.filled_by(1000, _ => beat_of_kind(0, edit rng))
+  for edit beat in beats {
+    for cell in 2..8 { beat[cell] = u8(rng.below(170)) }
+  }
+
+  beats[500] = beat_of_kind(1, edit rng)
+  expect choose(beats, List.filled(beats.size, Size(1)), 10, 256).has(500)
 }

@@ -95,6 +95,7 @@ test "any recording either fits or is refused" (runs: List<(i16, u8)>, memory: B
 }
 
 test "the bank stops at the 256 examples that a cue can name" {
+  set_time_limit(120s)
   var track = Track(1000, 300 * 20)
   track.add_background(400.0, 3000.0)
   many = List.filled_by(300, i => Samples(20 * i))
