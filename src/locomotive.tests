@@ -35,6 +35,11 @@ pub fn Track.add_background(edit self, cutoff: F64, level: F64) {
   @add_noise(0, @signal.size, cutoff, _ => level)
 }
 
+// Unlike a background's, its samples have a normal distribution, so a few are much larger.
+pub fn Track.add_hiss(edit self, level: F64) {
+  for at in 0..@signal.size { @signal[at] += level * @rng.normal() }
+}
+
 pub fn Track.add_tone(edit self, start: Size, end: Size, hertz: F64, peak: F64, turns: F64 = 0.0) {
   for at in start..end {
     @signal[at] += peak * (tau * hertz * F64(at - start) / F64(@rate) + tau * turns).sin()

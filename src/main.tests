@@ -672,3 +672,49 @@ test "a whistle gets the rate that its high note needs, or the memory for it is 
         + "passage 1: 0.400 s, 2214 bytes, from 0.400 s\n"
   })
 }
+
+// Each byte is an 8-bit sample.
+fn eight_bit_file(rate: Int, samples: [u8]) -> List<u8> {
+  concat([
+    "RIFF",
+    u32(36 + samples.size).le_bytes(),
+    "WAVE",
+    "fmt ",
+    [16, 0, 0, 0, 1, 0, 1, 0],
+    u32(rate).le_bytes(),
+    u32(rate).le_bytes(),
+    [1, 0, 8, 0],
+    "data",
+    u32(samples.size).le_bytes(),
+    samples,
+  ])
+}
+
+fn in_eight_bits(track: Track) -> List<u8> {
+  track.recording().samples.map(sample => u8((Int(sample) + 32_768 + 128) / 256))
+}
+
+test "faint hiss in an 8-bit recording isn't taken for beats" with scenarios {
+  var track = Track(44_100, 441_000)
+  track.add_hiss(35.0)
+  for i in 0..20 { track.add_beat(11_025 + 22_050 * i, :bright, level: 3000.0) }
+  with_tool(() => {
+    write_file("16.wav", wav_file(track.recording()))
+    write_file("8.wav", eight_bit_file(44_100, in_eight_bits(track)))
+    expect run_command("beats 8.wav").stdout.lines()[1..].size == 20
+    expect run_command("beats 8.wav") == run_command("beats 16.wav")
+  })
+}
+
+test "a flicker of one 8-bit step is no beat, even with an offset" with scenarios {
+  var track = Track(8000, 8000)
+  for start in [800, 4800] { track.add_ring(start, 1000.0, 50.0, 0.02) }
+  var samples = track.recording().samples.map(steps => u8(64 + steps))
+  for at in [2600, 3403, 6600] { samples[at] += 1 }
+  for at in [3400, 7300] { samples[at] -= 1 }
+  with_tool(() => {
+    write_file("flicker.wav", eight_bit_file(8000, samples))
+    expect run_command("beats flicker.wav")
+      == CommandResult { stdout: "sample\tseconds\n800\t0.100\n4800\t0.600\n" }
+  })
+}
