@@ -1,4 +1,5 @@
 // These tests run the real main on a simulated machine.
+import random
 import server/scenarios {
   CommandResult, check_all_or_nothing, main_host, read_file, read_file_bytes, run_command,
   write_file,
@@ -717,4 +718,36 @@ test "a flicker of one 8-bit step is no beat, even with an offset" with scenario
     expect run_command("beats flicker.wav")
       == CommandResult { stdout: "sample\tseconds\n800\t0.100\n4800\t0.600\n" }
   })
+}
+
+fn eight_bit_beats(rate: Int, samples: [u8], rise: F64 = 4.0) -> List<audio.Samples> {
+  onsets.find(wav.decode(eight_bit_file(rate, samples)), rise)
+}
+
+test "no five stray 8-bit samples are a beat, at any rate or resting level" (seed: u64) {
+  var rng = random.new(seed)
+  rate = [1000, 4000, 8000, 11_025, 16_000, 44_100, 96_000][rng.below(7)]
+  resting = 1 + rng.below(254)
+  var samples = List.filled(rate / 5, u8(resting))
+  (first, spread) = (rng.below(2) * rng.below(rate / 10), [5, 10, rate / 50][rng.below(3)])
+  for _ in 0..5 {
+    samples[first + rng.below(spread)] = u8(resting - 1 + 2 * rng.below(2))
+  }
+
+  expect eight_bit_beats(rate, samples, each(4.0, 1.0)) == []
+}
+
+test "in 8-bit hiss of any faint level, just the beats are found, even quiet ones" (seed: u64) {
+  var rng = random.new(seed)
+  rate = [8000, 11_025, 22_050, 44_100][rng.below(4)]
+  var track = Track(rate, 2 * rate, seed)
+  track.add_hiss(20.0 + 60.0 * rng.float())
+  starts = [rate / 4, rate + rng.below(rate / 2)]
+  for start in starts {
+    track.add_beat(start, :bright, level: 512.0 * F64(10).pow(rng.float()))
+  }
+
+  found = eight_bit_beats(rate, in_eight_bits(track))
+  expect found.size == 2
+  for i, start in starts { expect (found[i] - start).abs() <= rate / 500 }
 }
