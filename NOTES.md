@@ -20,6 +20,7 @@
 - The bank's rate is the recording's, divided by the largest whole number that keeps it at or above `--bank-rate`. Start times count the recording's own samples.
 - A passage or background gets the largest divisor, up to the bank's, that keeps half of its power and half of each loud tenth's. Power is measured before companding, and without the stretch's own steady offset. A sample belongs to the tenth that its time falls in.
 - Any sudden rise counts as a beat, even a clank or the start of a whistle. Of two rises within about 30 ms, only the larger counts, and it can hide one that's under 50 ms away. One in the recording's last 20 ms may be missed. A recording that begins in a beat's tail has a beat at its start, and at a rate as low as 1,000 Hz, steady noise is taken for beats.
+- In an 8-bit recording, 20 ms that stay within one step of some level only count for their rise above what stray samples could give: five together, or one sample in twelve.
 - An example lasts until the next beat or marked passage, and for 400 ms at most. Steady sound is only kept between beats by `--background`.
 - "Closest" is the least squared difference between spectra of 16 bands in 6 slices of time, whatever the loudness. The beat is taken as it was recorded, at the bank's rate and without strong rumble, and the example as it's stored, after companding. The earlier example wins a tie.
 - The bank has at most 256 examples, and never two from beats with the same spectrum. In a very quiet recording, companding can change an example so much that no beat uses it.

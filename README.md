@@ -30,6 +30,7 @@ Things to watch for:
 - Audible wind still counts as a beat's loudness, so a beat in a gust that you can hear plays too loud, or too soft if its example has the gust. Rumble below 20 Hz doesn't count, and where it's strong it's taken out of the example too, which would otherwise begin with a click. Thumps from 40 Hz up do count, though the deepest can lose about 1 dB.
 - Hum and steady offsets are kept in an example, and grow with a beat's gain. A beat 40 times as loud as its example turns an offset of 600 into a thump of 23,000.
 - A rare kind of beat can still go without an example, and then plays the closest one. Examples go where they help the most beats the most for their bytes, though from the ninth on, a kind that's unlike them all counts ten times over. So it happens if the memory only has room for the commoner kinds, if the rare one is much like another or has only a beat or two among thousands, or if over 256 kinds are rare. More `--memory` helps, and a mark always keeps its sound.
+- In an 8-bit recording, a few stray samples that are one step from the resting level aren't a beat. So a real beat can be missed if it stays under two steps in its first 20 ms, which is 1/64 of full scale, or -36 dB. Hiss that was cut to 8 bits and then saved with more is still taken for beats.
 - Beats can be missed from about 24 a second, or sooner if they have long tails.
 
 `-o` only replaces an empty file, a chip image, or a WAV file that `play` or `drive` wrote. Any other file might be a recording, so it's refused.

@@ -9,7 +9,11 @@ pub type Rate = Int where min_rate <= it <= max_rate
 // A position or a length in samples. A WAV file can't hold more than this.
 pub type Samples = Int where 0 <= it <= 0xffff_ffff
 
-pub data Recording { rate: Rate, samples: List<i16> } where samples.size <= 0xffff_ffff
+// How far apart an 8-bit recording's levels are, once they're scaled to 16 bits.
+pub const eight_bit_step = 256
+
+pub data Recording { rate: Rate, samples: List<i16>, was_eight_bit: Bool = false }
+  where samples.size <= 0xffff_ffff
 
 // Returns how many whole samples there are in that many milliseconds.
 pub fn samples_in(milliseconds: u16, rate: Rate) -> Samples { Int(milliseconds) * rate / 1000 }

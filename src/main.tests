@@ -751,3 +751,17 @@ test "in 8-bit hiss of any faint level, just the beats are found, even quiet one
   expect found.size == 2
   for i, start in starts { expect (found[i] - start).abs() <= rate / 500 }
 }
+
+test "with more than eight bits, a click as small as an 8-bit step is still a beat" {
+  var samples = List.filled(8000, i16(0))
+  samples[2600] = 256
+  expect onsets.find(wav.decode(wav_file(Recording { rate: 8000, samples })), 4.0) == [2600]
+}
+
+test "a deep thump of a few 8-bit steps is a beat, though the filters hear little of it" {
+  rate = each(8000, 44_100)
+  var track = Track(rate, rate)
+  track.add_ring(rate / 2, 60.0, 4.0 * 256.0, 0.04, turns: 0.25)
+  [start] = eight_bit_beats(rate, in_eight_bits(track)) else panic("one beat")
+  expect (start - rate / 2).abs() <= rate / 1000
+}

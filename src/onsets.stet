@@ -25,19 +25,34 @@ pub fn find(recording: Recording, min_rise: F64) -> List<Samples> {
   claim every i in 1..result.size { result[i - 1] < result[i] }
   claim every start in result { start < recording.samples.size }
 
-  bank = Filters(recording.rate)
+  bank = Filters(recording)
   hop = audio.samples_in(hop_ms, recording.rate)
   envelope = Envelope.measure(recording.samples, bank, hop)
+  strays = bank.stray_power(window_hops * hop)
   rises = parallel.filled_by(envelope.powers.size, at => {
-    envelope.step_at(at).decibels(recording.rate)
+    step = envelope.step_at(at)
+    window = recording.samples[at * hop..].first_items(window_hops * hop)
+    may_be_hiss = recording.was_eight_bit and is_nearly_still(window)
+    (if may_be_hiss { step.over(strays) } else { step }).decibels(recording.rate)
   })
 
   peaks = find_peaks(rises, min_rise)
   parallel.map(peaks, peak => {
     from = max(peak - look_back_hops, 0) * hop
     to = min((peak + window_hops) * hop, recording.samples.size)
-    Samples(exact_start(recording.samples, bank, from, to, envelope.step_at(peak)))
+
+    // A stray sample just before a beat isn't its start, unless the beat is as faint as they are.
+    var step = envelope.step_at(peak)
+    if F64(step.over(strays).decibels(recording.rate)) >= min_rise { step = step.over(strays) }
+    Samples(exact_start(recording.samples, bank, from, to, step))
   })
+}
+
+// Whether there's a resting level that no sample is more than one 8-bit step from.
+simd fn is_nearly_still(samples: [i16]) -> Bool {
+  var low = samples[0], high = samples[0]
+  for sample in samples { (low, high) = (min(low, sample), max(high, sample)) }
+  Int(high) - low <= 2 * audio.eight_bit_step
 }
 
 // Returns each hop whose rise is enough, and is the largest nearby. The earliest wins a tie.
@@ -95,6 +110,17 @@ fn exact_start(samples: [i16], bank: Filters, from: Size, to: Size, step: Step) 
 
 // Each band's mean power just before a moment, and just after it.
 type Step { before: PerBand, after: PerBand }
+
+// The part of the step that's above a floor.
+fn Step.over(self, floor: PerBand) -> Step {
+  var step = self
+  for band in 0..bands {
+    step.before[band] = max(@before[band], floor[band])
+    step.after[band] = max(@after[band], floor[band])
+  }
+
+  step
+}
 
 // The mean rise of all the bands, or of the upper two if that's more. A whistle drowns the lower
 // ones. Narrow bands waver too much to be trusted by themselves, and at a low rate all are narrow.

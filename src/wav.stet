@@ -90,7 +90,7 @@ fn read_samples(bytes: [u8], format: Format) -> Recording fails Problem {
   if bytes.size > 0xffff_ffff { fail :bad_header }
   channels = format.channels
   samples = match format.encoding {
-    :pcm8 => mix_down<1>(bytes, channels, b => i16((Int(b[0]) - 128) * 256))
+    :pcm8 => mix_down<1>(bytes, channels, b => i16((Int(b[0]) - 128) * audio.eight_bit_step))
     :pcm16 => mix_down<2>(bytes, channels, b => i16.wrap(b.load_le16(0)))
     :pcm24 => mix_down<3>(bytes, channels, b => i16.wrap(b.load_le16(1)))
     :pcm32 => mix_down<4>(bytes, channels, b => i16.wrap(b.load_le16(2)))
@@ -98,7 +98,7 @@ fn read_samples(bytes: [u8], format: Format) -> Recording fails Problem {
     :float64 => mix_down<8>(bytes, channels, b => from_float(F64.from_bits(b.load_le64(0))))
   }
 
-  Recording { rate: format.rate, samples }
+  Recording { rate: format.rate, samples, was_eight_bit: format.encoding == :pcm8 }
 }
 
 // Returns the mean of each frame's samples, which have `width` bytes each.
