@@ -43,5 +43,6 @@
 - A sound line that comes last sets the journey's end, as any line does, even if it switches nothing. The last pace holds until then.
 - `drive --score` has a row for every sound line, in the journey's order. On a tie these come first, then a passage, then a beat. It lists a journey even if that's too long for a WAV file.
 - `-o` replaces only an empty file, a chip image (even one that's damaged after its first 9 bytes), or a WAV file with just the header and size that `play` or `drive` gave it, even if I've since packed that file. It never replaces one of the command's own inputs. It refuses any other file, one that it can't read, and a block device such as a memory card. A character device is taken for a stream, and is written to. The path is checked once, so a file that's put there during the save is replaced.
+- `pack` refuses its own standard output even if that's a terminal. If standard output is `/dev/null`, any name for it works.
 - A command that's interrupted leaves the old output, and may leave a hidden part of the new one beside it. The next save to that name removes it.
 - The same recording and options always give the same image.

@@ -33,7 +33,7 @@ Things to watch for:
 - In an 8-bit recording, a few stray samples that are one step from the resting level aren't a beat. So a real beat can be missed if it stays under two steps in its first 20 ms, which is 1/64 of full scale, or -36 dB. Hiss that was cut to 8 bits and then saved with more is still taken for beats.
 - Beats can be missed from about 24 a second, or sooner if they have long tails.
 
-`-o` only replaces an empty file, a chip image, or a WAV file that `play` or `drive` wrote. Any other file might be a recording, so it's refused.
+`-o` only replaces an empty file, a chip image, or a WAV file that `play` or `drive` wrote. Any other file might be a recording, so it's refused. `pack` prints its summary to standard output, so it refuses that as `-o`, under any name. `/dev/null` and other streams work.
 
 The exit code is 1 if the job can't be done (too little memory, no beats, or too long for a WAV file), 2 for a bad option or input, and 3 if the output can't be written. `pack` saves the image before it prints its summary, so that stays even if printing fails. A closed pipe, as with `| head`, ends a command quietly with 141.
 

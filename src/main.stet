@@ -16,7 +16,7 @@ import ./sampler { Span }
 import ./wav
 
 // An image is only saved if it fits the memory that the command line gave.
-claim before io.save(_, bytes, _) {
+claim before save_image(_, bytes) {
   any cli.read<Command>(_, _, _, _, _) returned command {
     command is :pack(_, options) and bytes.size <= options.memory.bytes
   }
@@ -24,7 +24,7 @@ claim before io.save(_, bytes, _) {
 
 // What's saved reads back as just what `packer.pack` made, so its claims hold of the file. It was
 // given the named recording, the beats found there, the user's marks and the user's options.
-claim before io.save(path, bytes, _) {
+claim before save_image(path, bytes) {
   any cli.read<Command>(_, _, _, _, _) returned command {
     command is :pack(file, options)
       and path == options.out.path()
@@ -48,7 +48,7 @@ spec fn is_background_of(options: PackOptions, steady: Span?, rate: Int) -> Bool
 }
 
 // So the file has each detected beat on its own sample, and each marked sample in a passage.
-claim before io.save(_, bytes, _) {
+claim before save_image(_, bytes) {
   saved = image.decode(bytes)
   any cli.read<Command>(_, _, _, _, _) returned command {
     command is :pack(_, options)
@@ -59,6 +59,11 @@ claim before io.save(_, bytes, _) {
       )
       and any onsets.find(_, _) returned starts { saved.score.map(cue => cue.start) == starts }
   }
+}
+
+// An image isn't saved where the summary is printed.
+claim before save_image(path, _) {
+  last refuse_standard_output(checked) returned _ and checked.path() == path
 }
 
 // What's played is the named image, under a header with its own rate.
@@ -205,6 +210,19 @@ fn refuse_to_overwrite(input: cli.File, output: cli.File) {
   }
 }
 
+// The summary goes there, and would end up in the image. /dev/null keeps neither.
+fn refuse_standard_output(output: cli.File) {
+  path = output.path()
+  is_shared = (io.is_same_file(path, "/dev/stdout")
+      and not io.is_same_file(path, "/dev/null")) catch e {
+    fail lost_output(e.unquoted())
+  }
+
+  if is_shared {
+    fail bad_input("{output.text()}: this is standard output, where the summary is printed")
+  }
+}
+
 // A recording may have any name and any format, so the only files that are replaced are the two
 // kinds that chuff writes.
 fn refuse_to_replace(output: cli.File) {
@@ -250,12 +268,13 @@ fn list_beats(file: cli.File, options: BeatsOptions) {
 }
 
 fn pack(file: cli.File, options: PackOptions) {
-  // The claims about `io.save` cover every image, since there's no other way to finish.
-  claim if succeeds { io.save returned _ }
-  claim io.save_or_print never called
+  // The claims about `save_image` cover every image, since there's no other way to finish.
+  claim if succeeds { save_image returned _ }
+  claim never uses files except [files.read, save_image]
 
   recording = read_recording(file)
   refuse_to_overwrite(file, options.out)
+  refuse_standard_output(options.out)
   (rate, length) = (recording.rate, recording.samples.size)
   marked = marks.passages(options.marked, rate, length) catch problem {
     fail bad_input(report.bad_mark(problem, length, rate))
@@ -279,9 +298,34 @@ fn pack(file: cli.File, options: PackOptions) {
 
   bytes = image.encode(contents)
   refuse_to_replace(options.out)
-  io.save(options.out.path(), bytes) catch e { fail lost_output(e.unquoted()) }
+  save_image(options.out.path(), bytes) catch e { fail lost_output(e.unquoted()) }
   print(report.summary(contents, bytes.size))
 }
+
+fn save_image(path: Path, bytes: [u8]) {
+  // Just these bytes are written there, once.
+  claim if succeeds { io.save returned _ or io.save_or_print returned _ }
+  claim if succeeds { io.save.calls.size + add_image.calls.size == 1 }
+  claim before io.save(to, saved, _) { to == path and saved == bytes }
+  claim before io.save_or_print(out, _) { out is some(to) and to == path }
+  claim before add_image(added, _) { added == bytes }
+
+  if needs_streaming(path) {
+    io.save_or_print(path, add => add_image(bytes, add))
+  } else {
+    io.save(path, bytes)
+  }
+}
+
+// `io.save` refuses a pipe or a link to standard error, and `io.save_or_print` refuses some
+// devices.
+fn needs_streaming(path: Path) -> Bool {
+  stat = io.stat(path) else return false
+  stat.kind is :pipe | :socket or (stat.kind is :file and io.is_same_file(path, "/dev/stderr"))
+}
+
+// Gives the call a name, for the claims above.
+fn add_image(bytes: [u8], add: fn([u8]) fails io.Error) { add(bytes) }
 
 fn show(file: cli.File, options: ShowOptions) {
   (contents, size) = read_image(file)

@@ -76,3 +76,5 @@ for name in /dev/null to_null; do
   "$PROGRAM" pack engine.wav -o "$name" > /dev/null
   "$PROGRAM" pack engine.wav -o "$name" | cmp - summary
 done
+
+"$PROGRAM" pack engine.wav -o /dev/zero | cmp - summary
