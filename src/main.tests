@@ -765,3 +765,13 @@ test "a deep thump of a few 8-bit steps is a beat, though the filters hear littl
   [start] = eight_bit_beats(rate, in_eight_bits(track)) else panic("one beat")
   expect (start - rate / 2).abs() <= rate / 1000
 }
+
+test "a seventh decimal is refused, with the reason" with scenarios {
+  option = each("--mark", "--background")
+  with_tool(() => {
+    refused = run_command("pack in.wav -o e.chip {option} 0.0346875-0.218375")
+    expect refused.exit_code == 2 and refused.stdout == "" and read_file_bytes("e.chip") is none
+    expect refused.stderr.contains(option) and refused.stderr.contains("six decimals at most")
+    expect run_command("pack in.wav -o e.chip {option} 0.134687-0.318375").exit_code == 0
+  })
+}
