@@ -14,8 +14,8 @@ Reduces a long locomotive recording to a small bank of real exhaust beats and a 
 | Option | What it sets | Default |
 |-|-|-|
 | `pack --memory SIZE` | The chip's memory. What the score, the passages and the background leave is filled with examples. | 64K |
-| `pack --mark FROM-TO` | A whistle or other passage that keeps its own sound, in seconds. It can be repeated. One with a loud part that's too high for the bank's rate is stored at a higher rate, and takes more memory. | none |
-| `pack --background FROM-TO` | A stretch of at least 0.1 s, with no mark and no beat's start in it. `play` and `drive` repeat it under the beats, except while a passage sounds or the sound is off. It's stored whole, at a rate that's chosen as a mark's is. | none |
+| `pack --mark FROM-TO` | A whistle or other passage that keeps its own sound, in seconds with six decimals at most. It can be repeated. One with a loud part that's too high for the bank's rate is stored at a higher rate, and takes more memory. | none |
+| `pack --background FROM-TO` | A stretch of at least 0.1 s, with no mark and no beat's start in it. Its times have six decimals at most too. `play` and `drive` repeat it under the beats, except while a passage sounds or the sound is off. It's stored whole, at a rate that's chosen as a mark's is. | none |
 | `pack --bank-rate HZ` | The lowest sample rate to store sounds at. Higher is brighter, with room for fewer. | 11025 |
 | `pack`, `beats --rise DB` | How much louder the sound gets at a beat. Lower it if beats are missed, and raise it if clanks are taken for beats. | 4 |
 | `play --speed PERCENT` | The wheel speed, from 1 to 10000. | 100 |

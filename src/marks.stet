@@ -8,7 +8,8 @@ type Seconds = Decimal(6)
 pub type Mark { from: Seconds, to: Seconds } where 0 <= from < to
 
 pub Mark is Shown, FromText {
-  misfit = "must be FROM-TO in seconds, such as 12.5-14, with FROM before TO"
+  misfit =
+    "must be FROM-TO in seconds, such as 12.5-14, with FROM before TO and six decimals at most"
 
   fn text(self) -> Text {
     "{@from.text().without_trailing_zeros()}-{@to.text().without_trailing_zeros()}"
