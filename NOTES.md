@@ -1,7 +1,7 @@
 # Notes
 
 ## Open questions
-- **Should a passage be heard while the sound is off?** The ticket asks for silence then, but rule 8 says that every called passage is heard whole, and the ticket doesn't lift it. So a passage sounds at its usual time and to its end, even if it's called in a tunnel, waits its turn into one, or is under way at `sound off`. All the other samples are 0. The alternatives are to silence it, which needs an exception to rule 8, to hold it back until the sound is on, or to refuse such a journey.
+None.
 
 ## Rules that must always hold
 1. The bank, the score and the background together fit the chip's memory. If they can't, I'm told so and nothing is written.
@@ -11,8 +11,11 @@
 5. Another wheel speed or pace changes when the sounds start, and never their pitch.
 6. A damaged file is refused, and my recording is never overwritten.
 7. On a journey the beats never drift from the wheels. Each starts on exactly its sample, however long the journey, and standing still adds none.
-8. Every passage that I call is heard whole and alone.
+8. Every passage that I call is heard whole and alone, even while the sound is off.
 9. Switching the sound off and on never moves a beat, or changes which example and gain it takes.
+10. The loud parts of a marked passage keep their sound, or I'm told how much memory that needs.
+11. A beat's gain follows the loudness that I can hear.
+12. What `pack` writes to its output is the image and nothing else.
 
 ## Other rules
 - A recording's sample rate has to be from 1,000 to 1,000,000 Hz. It's cut to 16 bits, and floats beyond full scale are clipped. A WAV file that's shorter than its header says is refused. So is one with anything after its samples but whole chunks, an ID3 or APE tag, or zeros, since that may be more of the recording.

@@ -62,16 +62,16 @@ A WAV file holds about 13.5 hours at 44,100 Hz, and mixing that takes about 15 s
 ## What's proved
 Each rule is about a command that runs to its end, and says where its proof stops. They all rely on four jobs that are only tested:
 - reading the right values from a WAV file, a journey and the options
-- filtering the right samples of a sound to the bank's rate, and storing them as eight-bit codes
+- filtering the right samples of a sound to the bank's rate, taking strong rumble out of a beat, and storing the samples as eight-bit codes
 - writing the mixer's samples into a WAV file
 - printing the lists and the summary
 
 The rules:
 - **It fits.** An image that `pack` saves, with its background, is never larger than `--memory`. That `pack` only refuses a memory that's too small is only tested.
-- **The file holds what was packed.** The image is made from the recording and the options that you gave, and reads back unchanged.
+- **The file holds what was packed.** The image is made from the recording and the options that you gave, and reads back unchanged. `pack` saves just those bytes. It first checks that the output isn't its own standard output, where the summary would follow them. That the check knows every name for that is only tested.
 - **Starts are exact.** The saved score has each detected beat on its own sample, and no others. The mixer starts it on that sample at speed 100, and at the scaled time at another speed, though it isn't heard while a passage sounds. That the detected beats are the real ones, with none missed, is only tested.
 - **Each beat uses its closest example.** No stored example has a spectrum closer to the beat's. Each example is cut from a detected beat, and lasts 400 ms at most. It has no marked part, unless a mark overlaps the first 40 ms of every beat. Working out a spectrum and choosing which beats to store are only tested. So the closest example may not be close, if a rare kind of beat is left without one.
-- **A whistle keeps its own sound.** The saved passages cover just the stretches that you mark. The mixer plays each from its own stored sound, with no beat, fade or gain. Only another passage can overlap it, and only in `play` above speed 100. How much it sounds like the recording is only tested. A high whistle can lose about three quarters of its power and gain a false tone, unless you raise `--bank-rate`.
+- **A whistle keeps its own sound.** The saved passages cover just the stretches that you mark. The mixer plays each from its own stored sound, with no beat, fade or gain. Only another passage can overlap it, and only in `play` above speed 100. Choosing a rate that keeps its loud parts, and how much it sounds like the recording, are only tested. A high whistle can lose about three quarters of its power and gain a false tone, unless you raise `--bank-rate`.
 - **The background is kept whole.** `pack` stores just the stretch that you give, made from its own samples alone. Wherever the sound is on and no passage sounds, the mixer adds it as it's stored, with a 20 ms fade between repeats, at any speed or pace. Choosing its rate is only tested, and so is that `pack` refuses one with a mark or a beat's start in it.
 - **The beats never drift from the wheels.** On any journey and at any rate, beat k starts on the first sample by whose time the pace has added up to k, with the score's next example and gain. None that's due before the end is left out, and there are no others. Standing still adds none, though one that fell due as the engine stopped may start on the stop's first sample.
 - **A called passage is heard whole and alone.** It starts when it's called, or when the one before it ends. Each of its samples is in the output as it's stored, with no beat, background or other passage, even while the sound is off.
@@ -83,8 +83,8 @@ The rules:
 
 ## What's only tested
 Besides what's named above:
-- Finding the beats, on made-up recordings with rumble, hiss, hum and a whistle. Nobody has yet tried a real locomotive, or listened to the result.
-- That the groups are sensible, and that the gains match the recording.
+- Finding the beats, on made-up recordings with rumble, hiss, hum and a whistle, and with the stray samples of 8 bits. Nobody has yet tried a real locomotive, or listened to the result.
+- That the groups are sensible, and that the gains match the recording, with or without wind.
 - The options' defaults, the messages and the exit codes.
 - That a failed save leaves the old image, and that the same recording always gives the same image.
 
