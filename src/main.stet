@@ -324,7 +324,7 @@ fn needs_streaming(path: Path) -> Bool {
   stat.kind is :pipe | :socket or (stat.kind is :file and io.is_same_file(path, "/dev/stderr"))
 }
 
-// Gives the call a name, for the claims above.
+// Gives the call a name, for `save_image`'s claims.
 fn add_image(bytes: [u8], add: fn([u8]) fails io.Error) { add(bytes) }
 
 fn show(file: cli.File, options: ShowOptions) {

@@ -139,7 +139,7 @@ pub fn Sampler.compand(self, thinned: [F32], length: Samples) -> Sound {
   Sound { length, stride: @stride, codes }
 }
 
-// The filter reads past a span's ends. These two are given just a beat's own samples, so that
+// The filter reads past a span's ends. These two are given just a sound's own samples, so that
 // nothing of the whistle or the beat beside it can get in.
 pub fn Sampler.thin_alone(self, own: [i16]) -> List<F32> {
   @thin(own, Span { start: 0, end: own.size })
