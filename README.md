@@ -23,7 +23,7 @@ Reduces a long locomotive recording to a small bank of real exhaust beats and a 
 
 A recording is a PCM or float WAV file, and is mixed down to mono. A beat takes about 4 bytes of score, and a second of stored sound about 11 KB. Packing an hour at 44,100 Hz takes a second or two, and twice a 16-bit file's size in RAM.
 
-A passage or background is counted off in tenths of a second from its start, with any rest joined to the last. A tenth is loud if it has at least half of the passage's mean power. The passage is stored at the lowest rate that keeps half of its power, and half of each loud tenth's. If that doesn't fit, `pack` says how much memory it needs.
+A passage or background is counted off in tenths of a second from its start, with any rest joined to the last. A tenth is loud if it has at least half of the passage's mean power. The passage is stored at the lowest rate that keeps half of its power, and half of each loud tenth's. If that doesn't fit, `pack` says how much memory it needs. The rates that it tries are the recording's divided by a whole number, from the bank's rate up. Power is measured before companding, and without the stretch's own steady offset. A sample belongs to the tenth that its time falls in.
 
 Things to watch for:
 - A high sound in a passage or background can still be lost, unless you raise `--bank-rate`. That happens if its tenth isn't loud, or if it has no more than half of that tenth's power, as a squeal under a louder whistle or rumble has, or a very short chirp. A quiet note can also be kept by a mark of its own, which touches the next but doesn't overlap it.
@@ -33,7 +33,9 @@ Things to watch for:
 - In an 8-bit recording, a few stray samples that are one step from the resting level aren't a beat. So a real beat can be missed if it stays under two steps in its first 20 ms, which is 1/64 of full scale, or -36 dB. Hiss that was cut to 8 bits and then saved with more is still taken for beats.
 - Beats can be missed from about 24 a second, or sooner if they have long tails.
 
-`-o` only replaces an empty file, a chip image, or a WAV file that `play` or `drive` wrote. Any other file might be a recording, so it's refused. `pack` prints its summary to standard output, so it refuses that as `-o`, under any name. `/dev/null` and other streams work.
+`-o` only replaces an empty file, a chip image (even one that's damaged after its first 9 bytes), or a WAV file with just the header and size that `play` or `drive` gave it, even if you've since packed that file. Any other file might be a recording, so it's refused. So are the command's own inputs, a file that can't be read, and a block device such as a memory card. The path is checked once, so a file that's put there during the save is replaced.
+
+`-o` can also name a pipe, /dev/null or another character device, though `play` and `drive` can't write to every device: `play -o /dev/zero` exits with 3. `pack` prints its summary to standard output, so it refuses that as `-o` under any name, even if it's a terminal. If standard output is /dev/null, any name for it works.
 
 The exit code is 1 if the job can't be done (too little memory, no beats, or too long for a WAV file), 2 for a bad option or input, and 3 if the output can't be written. `pack` saves the image before it prints its summary, so that stays even if printing fails. A closed pipe, as with `| head`, ends a command quietly with 141.
 
@@ -53,9 +55,9 @@ Each line has a time, from 0 to 86400 seconds and never less than the one before
 - The pace starts at 0, changes evenly towards each pace line, and holds after the last. Two paces at one time make a step.
 - A beat starts whenever the pace has added up to another whole one. The beats take the score's examples and gains in order, and then start over.
 - A passage is called by its number in `show`, and waits its turn if another is sounding. Meanwhile the beats and the background run on silently.
-- The sound is on at first. `sound off` and `sound on` switch it at once, and of several at one time the last decides. While it's off the output is silent, but the beats and the background run on unheard.
+- The sound is on at first. `sound off` and `sound on` switch it with no fade, on the first sample at or after their time, and of several at one time the last decides. While it's off the output is silent, but the beats and the background run on unheard.
 - **A called passage is heard whole even while the sound is off.** To keep a tunnel silent, call none that would sound in it.
-- The output ends at the last line's time, or with the last passage if that's later.
+- The output ends at the last line's time, or with the last passage if that's later. That holds even if the last line is a sound line that switches nothing.
 
 A WAV file holds about 13.5 hours at 44,100 Hz, and mixing that takes about 15 s. Listing a whole day at 50 beats a second takes 2 s and 320 MB of RAM.
 
