@@ -775,3 +775,80 @@ test "a seventh decimal is refused, with the reason" with scenarios {
     expect run_command("pack in.wav -o e.chip {option} 0.134687-0.318375").exit_code == 0
   })
 }
+
+// Packs the humming engine from an 8-bit file, with room for one example.
+fn pack_tightly() -> CommandResult {
+  samples = humming_engine().samples.map(sample => u8(sample / 256 + 128))
+  write_file("e.wav", eight_bit_file(8000, samples))
+  run_command("pack e.wav -o e.chip --mark 0.85-0.95 --mark 0.9-1 --memory 1M --memory 3K")
+}
+
+test "the last --memory wins, every --mark counts, and one example plays at each beat's gain"
+    with scenarios {
+  with_tool(() => {
+    expect pack_tightly().stdout.lines() == [
+      "1.000 s at 8000 Hz in 2857 bytes",
+      "score: 4 beats, 16 bytes",
+      "example 0: 0.200 s, 1605 bytes, for 4 beats",
+      "passage 0: 0.150 s, 1209 bytes, from 0.850 s",
+    ]
+
+    expect run_command("show e.chip --score").stdout.lines()[1..] == [
+      "2000\t0.250\texample 0\t6.0",
+      "3600\t0.450\texample 0\t4.1",
+      "5200\t0.650\texample 0\t0.0",
+      "6800\t0.850\tpassage 0\t0.0",
+      "6800\t0.850\texample 0\t0.0",
+    ]
+
+    expect run_command("play e.chip -o slow.wav --speed 50") == CommandResult {}
+    expect saved_samples("slow.wav").size == 16_000
+    expect run_command("show e.wav") == refusal(2, "e.wav: it isn't a chip image")
+  })
+}
+
+test "in a tunnel the beats keep their gains, and the passages still wait their turns"
+    with scenarios {
+  tunnel = "0 pace 4\n0.2 sound off\n0.4 passage 0\n0.45 passage 0\n0.8 pace 4\n"
+  with_tool(() => {
+    expect pack_tightly().exit_code == 0
+    expect run_drive("e.chip", tunnel, "--score").stdout.lines()[1..] == [
+      "1600\t0.200\tsound off\t-",
+      "2000\t0.250\texample 0\t6.0",
+      "3200\t0.400\tpassage 0\t0.0",
+      "4000\t0.500\texample 0\t4.1",
+      "4400\t0.550\tpassage 0\t0.0",
+      "6000\t0.750\texample 0\t0.0",
+    ]
+  })
+}
+
+test "an input is refused as the output before the job, and any other file only after it"
+    with scenarios {
+  with_tool(() => {
+    expect pack_tightly().exit_code == 0
+    recording = read_file_bytes("e.wav")
+    write_file("notes.txt", "CHUFF settings\n")
+    expect run_command("play e.chip -o e.wav") == not_replaced("e.wav")
+    expect run_command("pack e.wav -o e.wav --memory 1K")
+      == refusal(2, "e.wav: the output would overwrite the input")
+    expect run_command("pack e.wav -o notes.txt --mark 0.85-1 --memory 1K") == refusal(
+      1,
+      "the chip has 1024 bytes, and this needs at least 2857 (header 27, score 16, passages 1209,"
+        + " one example 1605)",
+    )
+
+    write_file("long.chip", image.encode(Chip { ..small_chip(), length: 30_000_000 }))
+    write_file("mute.chip", image.encode(Chip { ..small_chip(), score: [] }))
+    for (command, input) in [
+      ("play long.chip --speed 1", "long.chip"),
+      ("drive mute.chip trip.txt", "trip.txt"),
+    ] {
+      expect run_command("{command} -o {input}")
+        == refusal(2, "{input}: the output would overwrite the input")
+      expect run_command("{command} -o notes.txt").exit_code == 1
+    }
+
+    expect read_file_bytes("e.wav") == recording and read_file("notes.txt") == "CHUFF settings\n"
+  })
+}
