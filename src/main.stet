@@ -1,4 +1,7 @@
-// The chuff command. Only this module touches files or prints.
+// The chuff command. Only this module touches files or prints, and its part in outputs.stet has the
+// rules for what -o names.
+part outputs
+
 import cli
 import io
 import settings
@@ -24,10 +27,10 @@ claim before save_image(_, bytes) {
 
 // What's saved reads back as just what `packer.pack` made, so its claims hold of the file. It was
 // given the named recording, the beats found there, the user's marks and the user's options.
-claim before save_image(path, bytes) {
+claim before save_image(output, bytes) {
   any cli.read<Command>(_, _, _, _, _) returned command {
     command is :pack(file, options)
-      and path == options.out.path()
+      and output.path() == options.out.path()
       and any packer.pack(recording, starts, marked, limits, steady) returned contents {
         image.decode(bytes) == contents
           and starts == onsets.find(recording, options.rise)
@@ -62,8 +65,8 @@ claim before save_image(_, bytes) {
 }
 
 // An image isn't saved where the summary is printed.
-claim before save_image(path, _) {
-  last refuse_standard_output(checked) returned _ and checked.path() == path
+claim before save_image(output, _) {
+  last refuse_standard_output(checked) returned _ and checked.path() == output.path()
 }
 
 // What's played is the named image, under a header with its own rate.
@@ -95,16 +98,16 @@ claim before mixer.play(contents, plan, _) {
   }
 }
 
-// No command changes a file except by saving it, once `refuse_to_replace` has let it go.
+// No command changes a file except by saving it, once `refuse_foreign_file` has let it go.
 claim never uses files except [files.read, io.save, io.save_or_print]
 
 claim before io.save(path, _, _) {
-  last refuse_to_replace(checked) returned _ and checked.path() == path
+  last refuse_foreign_file(checked) returned _ and checked.path() == path
 }
 
 claim before io.save_or_print(out, _) {
   if out is some(path) {
-    last refuse_to_replace(checked) returned _ and checked.path() == path
+    last refuse_foreign_file(checked) returned _ and checked.path() == path
   }
 }
 
@@ -202,62 +205,6 @@ fn read_journey(file: cli.File, passage_count: Size) -> Journey {
   }
 }
 
-// The input has been read by now, so a failure here is put down to the output.
-fn refuse_to_overwrite(input: cli.File, output: cli.File) {
-  is_same = io.is_same_file(input.path(), output.path()) catch e { fail lost_output(e.unquoted()) }
-  if is_same {
-    fail bad_input("{output.text()}: the output would overwrite the input")
-  }
-}
-
-// The summary goes there, and would end up in the image. /dev/null keeps neither.
-fn refuse_standard_output(output: cli.File) {
-  path = output.path()
-  is_shared = (io.is_same_file(path, "/dev/stdout")
-      and not io.is_same_file(path, "/dev/null")) catch e {
-    fail lost_output(e.unquoted())
-  }
-
-  if is_shared {
-    fail bad_input("{output.text()}: this is standard output, where the summary is printed")
-  }
-}
-
-// A recording may have any name and any format, so the only files that are replaced are the two
-// kinds that chuff writes.
-fn refuse_to_replace(output: cli.File) {
-  claim if succeeds {
-    last is_replaceable(path) returned is_free and is_free and path == output.path()
-  }
-
-  is_free = is_replaceable(output.path()) catch e { fail lost_output(e.unquoted()) }
-  if not is_free {
-    fail bad_input("{output.text()}: chuff didn't write this file, so it won't replace it")
-  }
-}
-
-fn is_replaceable(path: Path) -> Bool fails io.Error {
-  // Nothing is written over but a file or a stream.
-  claim if succeeds and result {
-    any io.stat(_) returned found {
-      if found is some(stat) { stat.kind is :file | :pipe | :socket | :char_device }
-    }
-  }
-
-  stat = io.stat(path) else return true
-  match stat.kind {
-    :file => if stat.size == 0 { return true }
-    :pipe | :socket | :char_device => return true  // Reading from a stream would wait.
-    :folder => fail io.error(path, :is_folder)
-    :block_device | :link | :unknown => return false  // Even a full disk has a size of 0.
-  }
-
-  file = io.open(path)
-  size = file.size()
-  head = file.read_exact(0, min(size, wav.header_size)) else return false
-  image.begins_image(head) or wav.is_own_file(head, size)
-}
-
 fn print(text: Str) {
   io.with_stdout(add => add(text)) catch e { fail lost_output(e.unquoted()) }
 }
@@ -273,8 +220,7 @@ fn pack(file: cli.File, options: PackOptions) {
   claim never uses files except [files.read, save_image]
 
   recording = read_recording(file)
-  refuse_to_overwrite(file, options.out)
-  refuse_standard_output(options.out)
+  refuse_if_in_use(options.out, inputs: [file], prints_summary: true)
   (rate, length) = (recording.rate, recording.samples.size)
   marked = marks.passages(options.marked, rate, length) catch problem {
     fail bad_input(report.bad_mark(problem, length, rate))
@@ -297,35 +243,9 @@ fn pack(file: cli.File, options: PackOptions) {
   }
 
   bytes = image.encode(contents)
-  refuse_to_replace(options.out)
-  save_image(options.out.path(), bytes) catch e { fail lost_output(e.unquoted()) }
+  save_image(options.out, bytes)
   print(report.summary(contents, bytes.size))
 }
-
-fn save_image(path: Path, bytes: [u8]) {
-  // Just these bytes are written there, once.
-  claim if succeeds { io.save returned _ or io.save_or_print returned _ }
-  claim if succeeds { io.save.calls.size + add_image.calls.size == 1 }
-  claim before io.save(to, saved, _) { to == path and saved == bytes }
-  claim before io.save_or_print(out, _) { out is some(to) and to == path }
-  claim before add_image(added, _) { added == bytes }
-
-  if needs_streaming(path) {
-    io.save_or_print(path, add => add_image(bytes, add))
-  } else {
-    io.save(path, bytes)
-  }
-}
-
-// `io.save` refuses a pipe or a link to standard error, and `io.save_or_print` refuses some
-// devices.
-fn needs_streaming(path: Path) -> Bool {
-  stat = io.stat(path) else return false
-  stat.kind is :pipe | :socket or (stat.kind is :file and io.is_same_file(path, "/dev/stderr"))
-}
-
-// Gives the call a name, for `save_image`'s claims.
-fn add_image(bytes: [u8], add: fn([u8]) fails io.Error) { add(bytes) }
 
 fn show(file: cli.File, options: ShowOptions) {
   (contents, size) = read_image(file)
@@ -338,41 +258,27 @@ fn show(file: cli.File, options: ShowOptions) {
 
 fn play(file: cli.File, options: PlayOptions) {
   (contents, _) = read_image(file)
-  if options.out.file() is some(out) { refuse_to_overwrite(file, out) }
+  refuse_if_in_use(options.out.file(), inputs: [file])
   plan = mixer.schedule(contents, options.speed)
   length = wav.Length.of(plan.length)
     else fail cannot_do("at that speed the sound is too long for a WAV file")
 
-  write_sound(options.out, contents, plan, length)
+  save_sound(options.out, contents, plan, length)
 }
 
 fn drive(file: cli.File, journey_file: cli.File, options: DriveOptions) {
   (contents, _) = read_image(file)
   trip = read_journey(journey_file, contents.passages.size)
-  if options.out?.file() is some(out) {
-    refuse_to_overwrite(file, out)
-    refuse_to_overwrite(journey_file, out)
-  }
-
+  refuse_if_in_use(options.out?.file(), inputs: [file, journey_file])
   plan = mixer.schedule_journey(contents, trip) catch mixer.NoBeats(_) {
     fail cannot_do("a beat is due, and the image has none")
   }
 
   if options.out is some(output) {
     length = wav.Length.of(plan.length) else fail cannot_do("the sound is too long for a WAV file")
-    write_sound(output, contents, plan, length)
+    save_sound(output, contents, plan, length)
   } else {
     print(report.score(plan, contents.rate))
-  }
-}
-
-fn write_sound(output: cli.FileOrDash, contents: Chip, plan: mixer.Schedule, length: wav.Length) {
-  if output.file() is some(out) { refuse_to_replace(out) }
-  io.save_or_print(output.path(), add => {
-    add(wav.header(contents.rate, length))
-    mixer.play(contents, plan, block => add(wav.sample_bytes(block)))
-  }) catch e {
-    fail lost_output(e.unquoted())
   }
 }
 
