@@ -9,24 +9,6 @@ import ./chip { Cue, Passage, Sound }
 import ./locomotive { Track }
 import ./mulaw
 
-// As a recorder would write it, with nothing to say that it came from chuff.
-fn wav_file(recording: Recording) -> List<u8> {
-  (rate, size) = (u32(recording.rate), u32(2 * recording.samples.size))
-  concat([
-    "RIFF",
-    (36 + size).le_bytes(),
-    "WAVE",
-    "fmt ",
-    [16, 0, 0, 0, 1, 0, 1, 0],
-    rate.le_bytes(),
-    (2 * rate).le_bytes(),
-    [2, 0, 16, 0],
-    "data",
-    size.le_bytes(),
-    wav.sample_bytes(recording.samples),
-  ])
-}
-
 // One second, with three beats.
 fn engine() -> Recording {
   var track = Track(8000, 8000)
@@ -52,7 +34,7 @@ fn saved_samples(name: Str) -> List<i16> {
 
 fn with_tool(scene: fn()) {
   scenarios.run(main, autostart: false, files: [("notes.txt", "not a sound")], () => {
-    write_file("in.wav", wav_file(engine()))
+    write_file("in.wav", wav.file_of(engine()))
     write_file("small.chip", image.encode(small_chip()))
     write_file("trip.txt", "1 pace 10\n")
     scene()
@@ -81,8 +63,8 @@ test "a recording that can't be read is refused" with scenarios {
 
 test "a recording whose header stops short of its samples is refused" with scenarios {
   // The recorder last wrote its header after half a second, and then its battery ran out.
-  whole = wav_file(engine())
-  first_half = wav_file(Recording { rate: 8000, samples: engine().samples[..4000] })
+  whole = wav.file_of(engine())
+  first_half = wav.file_of(Recording { rate: 8000, samples: engine().samples[..4000] })
   with_tool(() => {
     write_file("stale.wav", first_half + whole[first_half.size..])
     for command in ["beats stale.wav", "pack stale.wav -o e.chip"] {
@@ -211,13 +193,13 @@ test "playing an image doesn't replace the recording that it came from" with sce
   with_tool(() => {
     expect run_command("pack in.wav -o e.chip").exit_code == 0
     expect run_command("play e.chip -o in.wav") == not_replaced("in.wav")
-    expect read_file_bytes("in.wav") == wav_file(engine())
+    expect read_file_bytes("in.wav") == wav.file_of(engine())
   })
 }
 
 test "no command replaces a recording, whatever its name or format" with scenarios {
   own = wav.header(8000, 2) + wav.sample_bytes([1, 2])
-  recordings = [wav_file(engine()), copy "fLaC".bytes, copy "C".bytes, own + [3, 0]]
+  recordings = [wav.file_of(engine()), copy "fLaC".bytes, copy "C".bytes, own + [3, 0]]
   with_tool(
     () => for command in writing_commands {
       for name in ["other.wav", "other.chip"] {
@@ -254,7 +236,7 @@ test "a memory card isn't taken for an empty file"
 
 test "a file that can't be read isn't replaced" with scenarios {
   with_tool(() => {
-    write_file("other.wav", wav_file(engine()))
+    write_file("other.wav", wav.file_of(engine()))
     main_host().edit_disk(disk => { disk.denied = ["other.wav"] })
     for command in writing_commands {
       expect run_command("{command} -o other.wav") == refusal(3, "other.wav: access is denied")
@@ -262,20 +244,20 @@ test "a file that can't be read isn't replaced" with scenarios {
 
     expect run_command("pack other.wav -o e.chip") == refusal(2, "other.wav: access is denied")
     main_host().edit_disk(disk => { disk.denied = [] })
-    expect read_file_bytes("other.wav") == wav_file(engine())
+    expect read_file_bytes("other.wav") == wav.file_of(engine())
   })
 }
 
 test "whichever call to the disk fails, a recording isn't replaced" with scenarios {
   with_tool(
     () => for command in writing_commands {
-      write_file("other.wav", wav_file(engine()))
+      write_file("other.wav", wav.file_of(engine()))
       for call in 0..100 {
         main_host().edit_disk(disk => { disk.failing_calls = [call] })
         outcome = run_command("{command} -o other.wav")
         has_failed = main_host().edit_disk(disk => disk.failing_calls.is_empty())
         main_host().edit_disk(disk => { disk.failing_calls = [] })
-        expect outcome.exit_code != 0 and read_file_bytes("other.wav") == wav_file(engine())
+        expect outcome.exit_code != 0 and read_file_bytes("other.wav") == wav.file_of(engine())
 
         // The last round lets more calls through than a command makes, so each one has failed.
         if call == 0 { expect has_failed }
@@ -313,7 +295,7 @@ test "--bank-rate sets how many samples are stored, and moves no start" with sce
   var track = Track(44_100, 44_100)
   for start in [2001, 30_003] { track.add_beat(start, :bright) }
   with_tool(() => {
-    write_file("cd.wav", wav_file(track.recording()))
+    write_file("cd.wav", wav.file_of(track.recording()))
     expect run_command("pack cd.wav -o e.chip --mark 0.5-0.6 {option}").exit_code == 0
     contents = saved_chip("e.chip")
     expect contents.score.map(cue => cue.start) == [2001, 30_003]
@@ -333,7 +315,11 @@ test "--bank-rate sets how many samples are stored, and moves no start" with sce
 
 test "the memory is 64K unless it's given" with scenarios {
   with_tool(() => {
-    write_file("long.wav", wav_file(Recording { rate: 1000, samples: List.filled(65_501, i16(0)) }))
+    write_file("long.wav", wav.file_of(Recording {
+      rate: 1000,
+      samples: List.filled(65_501, i16(0)),
+    }))
+
     expect run_command("pack long.wav -o e.chip --mark 0-65.501").exit_code == 1
     expect run_command("pack long.wav -o e.chip --mark 0-65.5").exit_code == 0
     expect read_file_bytes("e.chip")?.size == 65_536
@@ -343,7 +329,7 @@ test "the memory is 64K unless it's given" with scenarios {
 test "a beat has to rise by 4 dB, unless --rise is given" with scenarios {
   (option, count) = each(("", 1), ("--rise 3.5", 2))
   with_tool(() => {
-    write_file("faint.wav", wav_file(locomotive.staircase(16_000, 24_000, [
+    write_file("faint.wav", wav.file_of(locomotive.staircase(16_000, 24_000, [
       (9600, 4.3),
       (16_000, 3.8),
     ])))
@@ -385,7 +371,7 @@ const pack_humming = "pack e.wav -o e.chip --mark 0.85-1 --background"
 
 test "pack stores a background, and counts it in the memory" with scenarios {
   with_tool(() => {
-    write_file("e.wav", wav_file(humming_engine()))
+    write_file("e.wav", wav.file_of(humming_engine()))
     expect run_command("{pack_humming} 0-0.2").stdout.lines() == [
       "1.000 s at 8000 Hz in 7672 bytes",
       "score: 4 beats, 16 bytes",
@@ -408,9 +394,24 @@ test "pack stores a background, and counts it in the memory" with scenarios {
   })
 }
 
+test "the shortest background takes just its own bytes" with scenarios {
+  with_tool(() => {
+    write_file("e.wav", wav.file_of(humming_engine()))
+    expect run_command("{pack_humming} 0-0.1").stdout.lines() == [
+      "1.000 s at 8000 Hz in 6872 bytes",
+      "score: 4 beats, 16 bytes",
+      "example 0: 0.200 s, 1605 bytes, for 1 beat",
+      "example 1: 0.200 s, 1605 bytes, for 1 beat",
+      "example 2: 0.200 s, 1605 bytes, for 2 beats",
+      "passage 0: 0.150 s, 1209 bytes, from 0.850 s",
+      "background: 0.100 s, 805 bytes",
+    ]
+  })
+}
+
 test "a background that can't be kept is refused" with scenarios {
   with_tool(() => {
-    write_file("e.wav", wav_file(humming_engine()))
+    write_file("e.wav", wav.file_of(humming_engine()))
     for (stretch, reason) in [
       ("0.1-0.3", "holds the start of a beat, at 0.250 s"),
       ("0-0.099", "is shorter than 0.1 s"),
@@ -425,10 +426,11 @@ test "a background that can't be kept is refused" with scenarios {
   })
 }
 
-fn with_humming_chip(scene: fn()) {
+// Packs it as e.chip, with that stretch as its background.
+fn with_humming_chip(background: Str, scene: fn()) {
   with_tool(() => {
-    write_file("e.wav", wav_file(humming_engine()))
-    expect run_command("{pack_humming} 0-0.2").exit_code == 0
+    write_file("e.wav", wav.file_of(humming_engine()))
+    expect run_command("{pack_humming} {background}").exit_code == 0
     scene()
   })
 }
@@ -439,7 +441,7 @@ fn run_drive(chip_name: Str, trip: [u8], options: Str) -> CommandResult {
 }
 
 test "drive lists the beats, which take the score's examples in turn" with scenarios {
-  with_humming_chip(() => {
+  with_humming_chip("0-0.2", () => {
     expect run_drive("e.chip", "0 pace 4\n1.5 pace 4\n", "--score").stdout.lines() == [
       "sample\tseconds\tsound\tdB",
       "2000\t0.250\texample 0\t0.0",
@@ -464,7 +466,7 @@ test "drive lists the beats, which take the score's examples in turn" with scena
 test "drive lists waiting passages and silenced beats, with a passage first on a tie"
     with scenarios {
   trip = "0.5 pace 0\n0.5 pace 2.5\n0.9 passage 0\n1 passage 0\n1.5 passage 0\n"
-  with_humming_chip(() => {
+  with_humming_chip("0-0.2", () => {
     expect run_drive("e.chip", trip, "--score").stdout.lines()[1..] == [
       "7200\t0.900\tpassage 0\t0.0",
       "7200\t0.900\texample 0\t0.0",
@@ -477,7 +479,7 @@ test "drive lists waiting passages and silenced beats, with a passage first on a
 
 test "an engine that stands simmers, and then whistles alone" with scenarios {
   stored = humming_engine().samples.map(sample => mulaw.expand(mulaw.compress(sample)))
-  with_humming_chip(() => {
+  with_humming_chip("0-0.2", () => {
     expect run_drive("e.chip", "1 passage 0\n", "-o out.wav") == CommandResult {}
     expect saved_samples("out.wav") == List.filled_by(8000, at => stored[at % 4]) + stored[6800..]
   })
@@ -557,27 +559,10 @@ test "a bad sound line is refused by its number" with scenarios {
   })
 }
 
-fn with_siding_chip(scene: fn()) {
-  with_tool(() => {
-    write_file("e.wav", wav_file(humming_engine()))
-    expect run_command("{pack_humming} 0-0.1").stdout.lines() == [
-      "1.000 s at 8000 Hz in 6872 bytes",
-      "score: 4 beats, 16 bytes",
-      "example 0: 0.200 s, 1605 bytes, for 1 beat",
-      "example 1: 0.200 s, 1605 bytes, for 1 beat",
-      "example 2: 0.200 s, 1605 bytes, for 2 beats",
-      "passage 0: 0.150 s, 1209 bytes, from 0.850 s",
-      "background: 0.100 s, 805 bytes",
-    ]
-
-    scene()
-  })
-}
-
 const sidings = "0 pace 4\n0.6 sound off\n1.1 sound on\n1.5 pace 4\n"
 
 test "drive lists every sound line, and the beats that are silenced" with scenarios {
-  with_siding_chip(() => {
+  with_humming_chip("0-0.1", () => {
     expect run_drive("e.chip", sidings, "--score").stdout.lines() == [
       "sample\tseconds\tsound\tdB",
       "2000\t0.250\texample 0\t0.0",
@@ -604,7 +589,7 @@ test "drive lists every sound line, and the beats that are silenced" with scenar
 }
 
 test "on a tie the sound lines are listed first, in the journey's order" with scenarios {
-  with_siding_chip(() => {
+  with_humming_chip("0-0.1", () => {
     tie =
       "0 pace 2\n0.2 sound off\n0.5 sound on\n0.5 passage 0\n1 sound off\n1 sound on\n1.2 pace 2\n"
     expect run_drive("e.chip", tie, "--score").stdout.lines()[1..] == [
@@ -629,7 +614,7 @@ test "on a tie the sound lines are listed first, in the journey's order" with sc
 }
 
 test "drive is silent in the sidings, and then carries on as it would have" with scenarios {
-  with_siding_chip(() => {
+  with_humming_chip("0-0.1", () => {
     expect run_drive("e.chip", "0 pace 4\n1.5 pace 4\n", "-o usual.wav") == CommandResult {}
     usual = saved_samples("usual.wav")
     expect usual.size == 12_000 and usual[4799..=8800].all(sample => sample != 0)
@@ -653,7 +638,7 @@ test "a whistle gets the rate that its high note needs, or the memory for it is 
   start = ["score: 3 beats, 12 bytes", "example 0: 0.179 s, 997 bytes, for 3 beats"].join("\n")
   command = "pack notes.wav -o e.chip --bank-rate 4000"
   with_tool(() => {
-    write_file("notes.wav", wav_file(two_notes()))
+    write_file("notes.wav", wav.file_of(two_notes()))
     for options in ["--mark 0.28-0.8", "--mark 0.28-0.4 --mark 0.399-0.8 --memory 6778"] {
       expect run_command("{command} {options}").stdout
         == "0.835 s at 11025 Hz in 6778 bytes\n{start}\n"
@@ -674,23 +659,6 @@ test "a whistle gets the rate that its high note needs, or the memory for it is 
   })
 }
 
-// Each byte is an 8-bit sample.
-fn eight_bit_file(rate: Int, samples: [u8]) -> List<u8> {
-  concat([
-    "RIFF",
-    u32(36 + samples.size).le_bytes(),
-    "WAVE",
-    "fmt ",
-    [16, 0, 0, 0, 1, 0, 1, 0],
-    u32(rate).le_bytes(),
-    u32(rate).le_bytes(),
-    [1, 0, 8, 0],
-    "data",
-    u32(samples.size).le_bytes(),
-    samples,
-  ])
-}
-
 fn in_eight_bits(track: Track) -> List<u8> {
   track.recording().samples.map(sample => u8((Int(sample) + 32_768 + 128) / 256))
 }
@@ -700,8 +668,8 @@ test "faint hiss in an 8-bit recording isn't taken for beats" with scenarios {
   track.add_hiss(35.0)
   for i in 0..20 { track.add_beat(11_025 + 22_050 * i, :bright, level: 3000.0) }
   with_tool(() => {
-    write_file("16.wav", wav_file(track.recording()))
-    write_file("8.wav", eight_bit_file(44_100, in_eight_bits(track)))
+    write_file("16.wav", wav.file_of(track.recording()))
+    write_file("8.wav", wav.pcm_file(44_100, 8, in_eight_bits(track)))
     expect run_command("beats 8.wav").stdout.lines()[1..].size == 20
     expect run_command("beats 8.wav") == run_command("beats 16.wav")
   })
@@ -714,14 +682,14 @@ test "a flicker of one 8-bit step is no beat, even with an offset" with scenario
   for at in [2600, 3403, 6600] { samples[at] += 1 }
   for at in [3400, 7300] { samples[at] -= 1 }
   with_tool(() => {
-    write_file("flicker.wav", eight_bit_file(8000, samples))
+    write_file("flicker.wav", wav.pcm_file(8000, 8, samples))
     expect run_command("beats flicker.wav")
       == CommandResult { stdout: "sample\tseconds\n800\t0.100\n4800\t0.600\n" }
   })
 }
 
 fn eight_bit_beats(rate: Int, samples: [u8], rise: F64 = 4.0) -> List<audio.Samples> {
-  onsets.find(wav.decode(eight_bit_file(rate, samples)), rise)
+  onsets.find(wav.decode(wav.pcm_file(rate, 8, samples)), rise)
 }
 
 test "no five stray 8-bit samples are a beat, at any rate or resting level" (seed: u64) {
@@ -755,7 +723,7 @@ test "in 8-bit hiss of any faint level, just the beats are found, even quiet one
 test "with more than eight bits, a click as small as an 8-bit step is still a beat" {
   var samples = List.filled(8000, i16(0))
   samples[2600] = 256
-  expect onsets.find(wav.decode(wav_file(Recording { rate: 8000, samples })), 4.0) == [2600]
+  expect onsets.find(wav.decode(wav.file_of(Recording { rate: 8000, samples })), 4.0) == [2600]
 }
 
 test "a deep thump of a few 8-bit steps is a beat, though the filters hear little of it" {
@@ -779,7 +747,7 @@ test "a seventh decimal is refused, with the reason" with scenarios {
 // Packs the humming engine from an 8-bit file, with room for one example.
 fn pack_tightly() -> CommandResult {
   samples = humming_engine().samples.map(sample => u8(sample / 256 + 128))
-  write_file("e.wav", eight_bit_file(8000, samples))
+  write_file("e.wav", wav.pcm_file(8000, 8, samples))
   run_command("pack e.wav -o e.chip --mark 0.85-0.95 --mark 0.9-1 --memory 1M --memory 3K")
 }
 

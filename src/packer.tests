@@ -2,7 +2,7 @@ import math
 import random
 import ./audio { Rate }
 import ./locomotive { Timbre, Track }
-import ./mixer
+import ./mixer { played }
 import ./mulaw
 import ./onsets
 import ./spectrum
@@ -24,12 +24,6 @@ fn engine() -> Track {
 
 fn packed(track: Track, memory: Size, marked: [Span] = [], steady: Span? = none) -> Chip {
   pack(track.recording(), starts, marked, Settings { memory, bank_rate: 8000 }, steady)
-}
-
-fn played(contents: Chip, speed: mixer.Speed = 100) -> List<i16> {
-  var all = List<i16>()
-  mixer.play(contents, mixer.schedule(contents, speed), block => all.extend(block))
-  all
 }
 
 fn loudness(samples: [i16]) -> F64 {

@@ -17,6 +17,17 @@ fn format_body(tag: u16, channels: u16, bits: u16, rate: u32 = 8000) -> List<u8>
 
 fn riff(chunks: [List<u8>]) -> List<u8> { concat(["RIFF....WAVE", chunks.flat_map(c => c)]) }
 
+// A mono file as a recorder would write it, with nothing to say that it came from chuff.
+pub fn pcm_file(rate: Int, bits: u16, bytes: [u8]) -> List<u8> {
+  var format = format_body(1, 1, bits, u32(rate))
+  format.store_le32(8, u32(rate * bits / 8))  // bytes per second
+  chunk("RIFF", concat(["WAVE", chunk("fmt ", format), chunk("data", bytes)]))
+}
+
+pub fn file_of(recording: Recording) -> List<u8> {
+  pcm_file(recording.rate, 16, sample_bytes(recording.samples))
+}
+
 fn samples_of(format: [u8], bytes: [u8]) -> List<i16> {
   decode(riff([chunk("fmt ", format), chunk("data", bytes)])).samples
 }
