@@ -69,3 +69,8 @@ pub fn Track.recording(self) -> Recording {
   samples = @signal.map(value => i16(value.round().to_int_clamped(-32_768, 32_767)))
   Recording { rate: @rate, samples }
 }
+
+// As an 8-bit WAV file holds them.
+pub fn Track.eight_bit_samples(self) -> List<u8> {
+  @recording().samples.map(sample => u8((Int(sample) + 32_768 + 128) / 256))
+}

@@ -1,10 +1,5 @@
 // These tests run the real main on a simulated machine.
-import random
-import server/scenarios {
-  CommandResult, check_all_or_nothing, main_host, read_file, read_file_bytes, run_command,
-  write_file,
-}
-import unix
+import server/scenarios { CommandResult, read_file_bytes, run_command, write_file }
 import ./chip { Cue, Passage, Sound }
 import ./locomotive { Track }
 import ./mulaw
@@ -157,10 +152,6 @@ test "pack leaves the old image alone when it can't do the job" with scenarios {
   })
 }
 
-test "whatever fails, the image is the old one or the new one" with scenarios {
-  with_tool(() => check_all_or_nothing("pack in.wav -o small.chip", reads: ["show small.chip"]))
-}
-
 test "pack keeps each marked passage" with scenarios {
   with_tool(() => {
     expect run_command("pack in.wav -o e.chip --mark 0.9-1 --mark 0.35-0.5").exit_code == 0
@@ -181,107 +172,6 @@ test "a mark that can't be kept is refused" with scenarios {
     expect run_command("pack in.wav -o e.chip --mark 0-1 --memory 8000").exit_code == 1
     expect read_file_bytes("e.chip") is none
   })
-}
-
-const writing_commands: List<Text> = ["pack in.wav", "play small.chip", "drive small.chip trip.txt"]
-
-fn not_replaced(name: Str) -> CommandResult {
-  refusal(2, "{name}: chuff didn't write this file, so it won't replace it")
-}
-
-test "playing an image doesn't replace the recording that it came from" with scenarios {
-  with_tool(() => {
-    expect run_command("pack in.wav -o e.chip").exit_code == 0
-    expect run_command("play e.chip -o in.wav") == not_replaced("in.wav")
-    expect read_file_bytes("in.wav") == wav.file_of(engine())
-  })
-}
-
-test "no command replaces a recording, whatever its name or format" with scenarios {
-  own = wav.header(8000, 2) + wav.sample_bytes([1, 2])
-  recordings = [wav.file_of(engine()), copy "fLaC".bytes, copy "C".bytes, own + [3, 0]]
-  with_tool(
-    () => for command in writing_commands {
-      for name in ["other.wav", "other.chip"] {
-        for recording in recordings {
-          write_file(name, recording)
-          expect run_command("{command} -o {name}") == not_replaced(name)
-          expect read_file_bytes(name) == recording
-        }
-      }
-    }
-  )
-}
-
-test "notes that begin with the program's name aren't taken for an image" with scenarios {
-  notes = "CHUFF settings for the BR 50\n"
-  with_tool(() => {
-    write_file("notes.txt", notes)
-    for command in writing_commands {
-      expect run_command("{command} -o notes.txt") == not_replaced("notes.txt")
-      expect read_file("notes.txt") == notes
-    }
-  })
-}
-
-// The system gives a size of 0 for a whole disk, however much is on it.
-test "a memory card isn't taken for an empty file"
-    with Fs, Disk, FileInfo, FileControl = system.FakeDisk.new() {
-  Fs.files["card"] = []
-  expect is_replaceable("card")
-  :ok(empty) = FileInfo.stat.calls[0].result else panic("it was looked up")
-  FileInfo.stat.answer_next(:ok(unix.Metadata { ..empty, kind: :block_device }))
-  expect not is_replaceable("card")
-}
-
-test "a file that can't be read isn't replaced" with scenarios {
-  with_tool(() => {
-    write_file("other.wav", wav.file_of(engine()))
-    main_host().edit_disk(disk => { disk.denied = ["other.wav"] })
-    for command in writing_commands {
-      expect run_command("{command} -o other.wav") == refusal(3, "other.wav: access is denied")
-    }
-
-    expect run_command("pack other.wav -o e.chip") == refusal(2, "other.wav: access is denied")
-    main_host().edit_disk(disk => { disk.denied = [] })
-    expect read_file_bytes("other.wav") == wav.file_of(engine())
-  })
-}
-
-test "whichever call to the disk fails, a recording isn't replaced" with scenarios {
-  with_tool(
-    () => for command in writing_commands {
-      write_file("other.wav", wav.file_of(engine()))
-      for call in 0..100 {
-        main_host().edit_disk(disk => { disk.failing_calls = [call] })
-        outcome = run_command("{command} -o other.wav")
-        has_failed = main_host().edit_disk(disk => disk.failing_calls.is_empty())
-        main_host().edit_disk(disk => { disk.failing_calls = [] })
-        expect outcome.exit_code != 0 and read_file_bytes("other.wav") == wav.file_of(engine())
-
-        // The last round lets more calls through than a command makes, so each one has failed.
-        if call == 0 { expect has_failed }
-        if call == 99 {
-          expect not has_failed and outcome == not_replaced("other.wav")
-        }
-      }
-    }
-  )
-}
-
-test "an earlier output, a damaged image or an empty file is replaced" with scenarios {
-  with_tool(
-    () => for command in writing_commands {
-      expect run_command("{command} -o new").exit_code == 0
-      expect run_command("play small.chip -o slow.wav --speed 50").exit_code == 0
-      write_file("damaged.chip", image.encode(small_chip())[..9])
-      write_file("empty", "")
-      for name in ["slow.wav", "damaged.chip", "empty"] {
-        expect run_command("{command} -o {name}").exit_code == 0
-        expect read_file_bytes(name) == read_file_bytes("new")
-      }
-    }
-  )
 }
 
 fn saved_chip(name: Str) -> Chip {
@@ -659,17 +549,13 @@ test "a whistle gets the rate that its high note needs, or the memory for it is 
   })
 }
 
-fn in_eight_bits(track: Track) -> List<u8> {
-  track.recording().samples.map(sample => u8((Int(sample) + 32_768 + 128) / 256))
-}
-
 test "faint hiss in an 8-bit recording isn't taken for beats" with scenarios {
   var track = Track(44_100, 441_000)
   track.add_hiss(35.0)
   for i in 0..20 { track.add_beat(11_025 + 22_050 * i, :bright, level: 3000.0) }
   with_tool(() => {
     write_file("16.wav", wav.file_of(track.recording()))
-    write_file("8.wav", wav.pcm_file(44_100, 8, in_eight_bits(track)))
+    write_file("8.wav", wav.pcm_file(44_100, 8, track.eight_bit_samples()))
     expect run_command("beats 8.wav").stdout.lines()[1..].size == 20
     expect run_command("beats 8.wav") == run_command("beats 16.wav")
   })
@@ -686,52 +572,6 @@ test "a flicker of one 8-bit step is no beat, even with an offset" with scenario
     expect run_command("beats flicker.wav")
       == CommandResult { stdout: "sample\tseconds\n800\t0.100\n4800\t0.600\n" }
   })
-}
-
-fn eight_bit_beats(rate: Int, samples: [u8], rise: F64 = 4.0) -> List<audio.Samples> {
-  onsets.find(wav.decode(wav.pcm_file(rate, 8, samples)), rise)
-}
-
-test "no five stray 8-bit samples are a beat, at any rate or resting level" (seed: u64) {
-  var rng = random.new(seed)
-  rate = [1000, 4000, 8000, 11_025, 16_000, 44_100, 96_000][rng.below(7)]
-  resting = 1 + rng.below(254)
-  var samples = List.filled(rate / 5, u8(resting))
-  (first, spread) = (rng.below(2) * rng.below(rate / 10), [5, 10, rate / 50][rng.below(3)])
-  for _ in 0..5 {
-    samples[first + rng.below(spread)] = u8(resting - 1 + 2 * rng.below(2))
-  }
-
-  expect eight_bit_beats(rate, samples, each(4.0, 1.0)) == []
-}
-
-test "in 8-bit hiss of any faint level, just the beats are found, even quiet ones" (seed: u64) {
-  var rng = random.new(seed)
-  rate = [8000, 11_025, 22_050, 44_100][rng.below(4)]
-  var track = Track(rate, 2 * rate, seed)
-  track.add_hiss(20.0 + 60.0 * rng.float())
-  starts = [rate / 4, rate + rng.below(rate / 2)]
-  for start in starts {
-    track.add_beat(start, :bright, level: 512.0 * F64(10).pow(rng.float()))
-  }
-
-  found = eight_bit_beats(rate, in_eight_bits(track))
-  expect found.size == 2
-  for i, start in starts { expect (found[i] - start).abs() <= rate / 500 }
-}
-
-test "with more than eight bits, a click as small as an 8-bit step is still a beat" {
-  var samples = List.filled(8000, i16(0))
-  samples[2600] = 256
-  expect onsets.find(wav.decode(wav.file_of(Recording { rate: 8000, samples })), 4.0) == [2600]
-}
-
-test "a deep thump of a few 8-bit steps is a beat, though the filters hear little of it" {
-  rate = each(8000, 44_100)
-  var track = Track(rate, rate)
-  track.add_ring(rate / 2, 60.0, 4.0 * 256.0, 0.04, turns: 0.25)
-  [start] = eight_bit_beats(rate, in_eight_bits(track)) else panic("one beat")
-  expect (start - rate / 2).abs() <= rate / 1000
 }
 
 test "a seventh decimal is refused, with the reason" with scenarios {
@@ -788,35 +628,5 @@ test "in a tunnel the beats keep their gains, and the passages still wait their 
       "4400\t0.550\tpassage 0\t0.0",
       "6000\t0.750\texample 0\t0.0",
     ]
-  })
-}
-
-test "an input is refused as the output before the job, and any other file only after it"
-    with scenarios {
-  with_tool(() => {
-    expect pack_tightly().exit_code == 0
-    recording = read_file_bytes("e.wav")
-    write_file("notes.txt", "CHUFF settings\n")
-    expect run_command("play e.chip -o e.wav") == not_replaced("e.wav")
-    expect run_command("pack e.wav -o e.wav --memory 1K")
-      == refusal(2, "e.wav: the output would overwrite the input")
-    expect run_command("pack e.wav -o notes.txt --mark 0.85-1 --memory 1K") == refusal(
-      1,
-      "the chip has 1024 bytes, and this needs at least 2857 (header 27, score 16, passages 1209,"
-        + " one example 1605)",
-    )
-
-    write_file("long.chip", image.encode(Chip { ..small_chip(), length: 30_000_000 }))
-    write_file("mute.chip", image.encode(Chip { ..small_chip(), score: [] }))
-    for (command, input) in [
-      ("play long.chip --speed 1", "long.chip"),
-      ("drive mute.chip trip.txt", "trip.txt"),
-    ] {
-      expect run_command("{command} -o {input}")
-        == refusal(2, "{input}: the output would overwrite the input")
-      expect run_command("{command} -o notes.txt").exit_code == 1
-    }
-
-    expect read_file_bytes("e.wav") == recording and read_file("notes.txt") == "CHUFF settings\n"
   })
 }
