@@ -74,3 +74,8 @@ pub fn Track.recording(self) -> Recording {
 pub fn Track.eight_bit_samples(self) -> List<u8> {
   @recording().samples.map(sample => u8((Int(sample) + 32_768 + 128) / 256))
 }
+
+// The samples' energy, in decibels.
+pub fn loudness(samples: [i16]) -> F64 {
+  10.0 * F64(samples.sum(sample => Int(sample) * sample)).log10()
+}

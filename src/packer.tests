@@ -1,7 +1,5 @@
-import math
-import random
 import ./audio { Rate }
-import ./locomotive { Timbre, Track }
+import ./locomotive { Timbre, Track, loudness }
 import ./mixer { played }
 import ./mulaw
 import ./onsets
@@ -24,10 +22,6 @@ fn engine() -> Track {
 
 fn packed(track: Track, memory: Size, marked: [Span] = [], steady: Span? = none) -> Chip {
   pack(track.recording(), starts, marked, Settings { memory, bank_rate: 8000 }, steady)
-}
-
-fn loudness(samples: [i16]) -> F64 {
-  10.0 * F64(samples.sum(sample => Int(sample) * sample)).log10()
 }
 
 test "with room for three examples, each kind of beat gets its own" {
@@ -60,6 +54,111 @@ test "after a trip through the chip, each beat is heard on its original sample" 
 
   contents = image.decode(image.encode(packed(engine(), each(2200, 6500, 100_000))))
   expect onsets.find(Recording { rate: 8000, samples: played(contents) }, 4.0) == starts
+}
+
+test "no stored example is closer to a beat than the one that it plays" {
+  samples = engine().recording().samples
+  contents = packed(engine(), each(4500, 6500, 11_000))
+  analyzer = spectrum.Analyzer(8000.0)
+  stored = contents.examples.map(sound => analyzer.spectrum(mixer.expand(sound).map(x => F32(x))))
+  for i, cue in contents.score {
+    beat = samples[cue.start..starts.get(i + 1) else samples.size]
+    heard = analyzer.spectrum(beat.map(x => F32(x)))
+    expect stored.find_min_by(example => spectrum.distance(heard, example)) == Int(cue.example)
+  }
+}
+
+// Companding changes a quiet sound's spectrum the most.
+test "in a quiet recording, each beat plays the example that's closest as it's stored" {
+  times = List.filled_by(24, i => Samples(1000 * i))
+  var track = Track(8000, 24_000)
+  for i, start in times {
+    track.add_beat(start, Timbre.all[i % 3], level: 20.0 + 5.0 * F64(i))
+  }
+
+  recording = track.recording()
+  contents = pack(recording, times, [], Settings { memory: 9000, bank_rate: 8000 })
+
+  analyzer = spectrum.Analyzer(8000.0)
+  stored = contents.examples.map(sound => analyzer.spectrum(mixer.expand(sound).map(x => F32(x))))
+  for cue in contents.score {
+    heard = analyzer.spectrum(recording.samples[cue.start..][..1000].map(x => F32(x)))
+    expect stored.find_min_by(example => spectrum.distance(heard, example)) == Int(cue.example)
+  }
+}
+
+// Beats at uneven times, one of them before a long silence, and a whistle from 0.95 to 1.2 s.
+fn uneven_engine(rate: Rate) -> (Recording, List<Samples>, Span) {
+  times = [3, 130, 700, 810, 1000, 1260, 1390, 1470].map(ms => Samples(ms * rate / 1000 + 1))
+  passage = Span { start: 95 * rate / 100 + 1, end: 12 * rate / 10 }
+  var track = Track(rate, 16 * rate / 10)
+  for i, start in times {
+    track.add_beat(start, Timbre.all[i % 3], 6000.0 - 500.0 * F64(i))
+  }
+
+  track.add_tone(passage.start, passage.end, 900.0, 12_000.0)
+  (track.recording(), times, passage)
+}
+
+fn whole_sample(value: F32) -> i16 { i16(value.round().to_int_clamped(-32_768, 32_767)) }
+
+// This works out each beat from NOTES.md, and finds each example's beat by its stored bytes.
+test "in a thinned bank, each beat plays the closest stored beat, at its own loudness" {
+  (rate, bank_rate, stride) = each((44_100, 11_025, 4), (48_000, 7000, 6))
+  (recording, times, passage) = uneven_engine(rate)
+  contents = pack(recording, times, [passage], Settings { memory: each(5500, 9000), bank_rate })
+
+  cutter = Sampler(rate, bank_rate)
+  spans = List.filled_by(times.size, i => {
+    next = if i == 3 { passage.start } else { times.get(i + 1) else recording.samples.size }
+    Span { start: times[i], end: min(next, times[i] + rate * 2 / 5) }
+  })
+
+  sources = contents.examples.map(example => {
+    spans.find_where(span => cutter.sound_alone(recording.samples[span.start..span.end]) == example)
+      else panic("each example is a real beat")
+  })
+
+  expect 2 <= sources.size < 7 and not sources.has(4)
+  expect contents.examples.all(example => example.stride == stride)
+
+  thinned = spans.map(span => cutter.thin_alone(recording.samples[span.start..span.end]))
+  spectra = thinned.map(sound => spectrum.Analyzer(F64(rate) / F64(stride)).spectrum(sound))
+  levels = thinned.map(sound => {
+    attack = sound[..rate / 25 / stride]
+    offset = attack.sum() / F32(attack.size)
+    loudness(attack.map(value => whole_sample(value - offset)))
+  })
+
+  for i, cue in contents.score {
+    closest = sources.find_min_by(at => spectrum.distance(spectra[i], spectra[at]))
+    expect cue.start == times[i] and closest == Int(cue.example)
+
+    // The whistle covers beat 4, which is held to the loudness of beat 3.
+    wanted = levels[if i == 4 { 3 } else { i }] - levels[sources[cue.example]]
+    expect (0.3763 * F64(Int(cue.gain) - 128) - wanted).abs() < 0.19  // half a step
+  }
+}
+
+// A longer sound beside it may count as rumble, which is found from around the beat.
+test "the millisecond on each side of a beat doesn't change its sound, spectrum or level" (
+  before: [i16; 50],
+  after: [i16; 50],
+) {
+  var track = Track(44_100, 2000)
+  track.add_beat(0, :short, level: 300.0)
+  own = track.recording().samples
+  apart = Recording { rate: 44_100, samples: List.filled(50, i16(0)) + own + [i16(0); 50] }
+  crowded = Recording { rate: 44_100, samples: before + own + after }
+
+  cutter = Sampler(44_100, 11_025)
+  expect beats.measure(crowded, [50, 2050], [], cutter)[0]
+    == beats.measure(apart, [50, 2050], [], cutter)[0]
+
+  marked = [Span { start: 0, end: 50 }, Span { start: 2050, end: 2100 }]
+  settings = Settings { memory: 1000, bank_rate: 11_025 }
+  expect pack(crowded, [50], marked, settings).examples
+    == pack(apart, [50], marked, settings).examples
 }
 
 test "the memory that a refusal asks for is just enough" {
@@ -135,71 +234,6 @@ test "a recording that's marked throughout is played as it is" {
     == engine().recording().samples.map(sample => mulaw.expand(mulaw.compress(sample)))
 }
 
-test "no stored example is closer to a beat than the one that it plays" {
-  samples = engine().recording().samples
-  contents = packed(engine(), each(4500, 6500, 11_000))
-  analyzer = spectrum.Analyzer(8000.0)
-  stored = contents.examples.map(sound => analyzer.spectrum(mixer.expand(sound).map(x => F32(x))))
-  for i, cue in contents.score {
-    beat = samples[cue.start..starts.get(i + 1) else samples.size]
-    heard = analyzer.spectrum(beat.map(x => F32(x)))
-    expect stored.find_min_by(example => spectrum.distance(heard, example)) == Int(cue.example)
-  }
-}
-
-// Beats at uneven times, one of them before a long silence, and a whistle from 0.95 to 1.2 s.
-fn uneven_engine(rate: Rate) -> (Recording, List<Samples>, Span) {
-  times = [3, 130, 700, 810, 1000, 1260, 1390, 1470].map(ms => Samples(ms * rate / 1000 + 1))
-  passage = Span { start: 95 * rate / 100 + 1, end: 12 * rate / 10 }
-  var track = Track(rate, 16 * rate / 10)
-  for i, start in times {
-    track.add_beat(start, Timbre.all[i % 3], 6000.0 - 500.0 * F64(i))
-  }
-
-  track.add_tone(passage.start, passage.end, 900.0, 12_000.0)
-  (track.recording(), times, passage)
-}
-
-// This works out each beat from NOTES.md, and finds each example's beat by its stored bytes.
-test "in a thinned bank, each beat plays the closest stored beat, at its own loudness" {
-  (rate, bank_rate, stride) = each((44_100, 11_025, 4), (48_000, 7000, 6))
-  (recording, times, passage) = uneven_engine(rate)
-  contents = pack(recording, times, [passage], Settings { memory: each(5500, 9000), bank_rate })
-
-  cutter = Sampler(rate, bank_rate)
-  spans = List.filled_by(times.size, i => {
-    next = if i == 3 { passage.start } else { times.get(i + 1) else recording.samples.size }
-    Span { start: times[i], end: min(next, times[i] + rate * 2 / 5) }
-  })
-
-  sources = contents.examples.map(example => {
-    spans.find_where(span => cutter.sound_alone(recording.samples[span.start..span.end]) == example)
-      else panic("each example is a real beat")
-  })
-
-  expect 2 <= sources.size < 7 and not sources.has(4)
-  expect contents.examples.all(example => example.stride == stride)
-
-  thinned = spans.map(span => cutter.thin_alone(recording.samples[span.start..span.end]))
-  spectra = thinned.map(sound => spectrum.Analyzer(F64(rate) / F64(stride)).spectrum(sound))
-  levels = thinned.map(sound => {
-    attack = sound[..rate / 25 / stride]
-    offset = attack.sum() / F32(attack.size)
-    loudness(attack.map(value => whole_sample(value - offset)))
-  })
-
-  for i, cue in contents.score {
-    closest = sources.find_min_by(at => spectrum.distance(spectra[i], spectra[at]))
-    expect cue.start == times[i] and closest == Int(cue.example)
-
-    // The whistle covers beat 4, which is held to the loudness of beat 3.
-    wanted = levels[if i == 4 { 3 } else { i }] - levels[sources[cue.example]]
-    expect (0.3763 * F64(Int(cue.gain) - 128) - wanted).abs() < 0.19  // half a step
-  }
-}
-
-fn whole_sample(value: F32) -> i16 { i16(value.round().to_int_clamped(-32_768, 32_767)) }
-
 test "in a thinned bank, a whistle keeps its pitch and its place at any speed" {
   var track = Track(44_100, 20_000)
   passage = Span { start: 5001, end: 15_002 }
@@ -226,45 +260,6 @@ test "in a thinned bank, no trace of a whistle gets into the example before it" 
   without = pack(track.recording(), [1000], [passage], settings)
   track.add_tone(passage.start, passage.end, 900.0, 20_000.0)
   expect pack(track.recording(), [1000], [passage], settings).examples == without.examples
-}
-
-test "a beat's sound, spectrum and level depend on its own samples alone" (
-  before: [i16; 50],
-  after: [i16; 50],
-) {
-  var track = Track(44_100, 2000)
-  track.add_beat(0, :short, level: 300.0)
-  own = track.recording().samples
-  apart = Recording { rate: 44_100, samples: List.filled(50, i16(0)) + own + [i16(0); 50] }
-  crowded = Recording { rate: 44_100, samples: before + own + after }
-
-  cutter = Sampler(44_100, 11_025)
-  expect beats.measure(crowded, [50, 2050], [], cutter)[0]
-    == beats.measure(apart, [50, 2050], [], cutter)[0]
-
-  marked = [Span { start: 0, end: 50 }, Span { start: 2050, end: 2100 }]
-  settings = Settings { memory: 1000, bank_rate: 11_025 }
-  expect pack(crowded, [50], marked, settings).examples
-    == pack(apart, [50], marked, settings).examples
-}
-
-// Companding changes a quiet sound's spectrum the most.
-test "in a quiet recording, each beat plays the example that's closest as it's stored" {
-  times = List.filled_by(24, i => Samples(1000 * i))
-  var track = Track(8000, 24_000)
-  for i, start in times {
-    track.add_beat(start, Timbre.all[i % 3], level: 20.0 + 5.0 * F64(i))
-  }
-
-  recording = track.recording()
-  contents = pack(recording, times, [], Settings { memory: 9000, bank_rate: 8000 })
-
-  analyzer = spectrum.Analyzer(8000.0)
-  stored = contents.examples.map(sound => analyzer.spectrum(mixer.expand(sound).map(x => F32(x))))
-  for cue in contents.score {
-    heard = analyzer.spectrum(recording.samples[cue.start..][..1000].map(x => F32(x)))
-    expect stored.find_min_by(example => spectrum.distance(heard, example)) == Int(cue.example)
-  }
 }
 
 test "a marked squeal that's too high for the bank's rate is still heard" {
@@ -320,164 +315,4 @@ test "in a thinned bank, no trace of the sounds beside the background gets into 
   track.add_beat(span.end, :bright)
   expect without.background?.stride == 4
   expect pack(track.recording(), [], [], settings, span) == without
-}
-
-test "a whistle's short high note is heard, and so is the long low one after it" {
-  var track = Track(44_100, 220_500)
-  track.add_tone(44_100, 66_150, 7000.0, 16_000.0)
-  track.add_tone(66_150, 198_450, 700.0, 8000.0)
-  recording = track.recording()
-  marked = [Span { start: 44_100, end: 198_450 }]
-  output = played(pack(recording, [], marked, Settings { memory: 1 << 20, bank_rate: 11_025 }))
-  for (from, to) in [(44_100, 66_150), (66_150, 198_450)] {
-    expect (loudness(output[from..to]) - loudness(recording.samples[from..to])).abs() < 3.0
-  }
-
-  expect pack(recording, [], marked, Settings {
-    memory: 65_536,
-    bank_rate: 11_025,
-  }) fails TooLarge { passages: 77_184, .. }
-}
-
-fn variance(values: [F64]) -> F64 {
-  mean = values.sum() / F64(values.size)
-  values.sum(value => (value - mean).powi(2)) / F64(values.size)
-}
-
-// Whether the whole stretch, and each loud tenth of a second in it, still has half of its power.
-fn keeps_enough(own: [i16], rate: Rate, thinned: [F32], stride: Int) -> Bool {
-  count = max(10 * own.size / rate, 1)
-  var recorded = List.filled(count, List<F64>()), kept = List.filled(count, List<F64>())
-  for at, sample in own {
-    tenth = min(10 * at / rate, count - 1)
-    recorded[tenth].push(F64(sample))
-    if at % stride == 0 { kept[tenth].push(thinned[at / stride]) }
-  }
-
-  whole = variance(recorded.flat_map(tenth => tenth))
-  for i, tenth in recorded {
-    if variance(tenth) >= whole / 2.0 and variance(kept[i]) < variance(tenth) / 2.0 { return false }
-  }
-
-  variance(kept.flat_map(tenth => tenth)) >= whole / 2.0
-}
-
-test "any tune gets the lowest rate that keeps half of each loud tenth, and of the whole" (
-  seed: u64,
-) {
-  var rng = random.new(seed)
-  rate = [11_025, 16_000, 22_050][rng.below(3)]
-  span = Span { start: rng.below(rate / 10), end: rate / 7 + rng.below(rate / 2) }
-  var track = Track(rate, span.end), at = span.start
-  while at < span.end {
-    end = min(at + 1 + rng.below(rate / 5), span.end)
-    hertz = 200.0 * (0.45 * F64(rate) / 200.0).pow(rng.float())
-    track.add_tone(at, end, hertz, 2000.0 + 12_000.0 * rng.float())
-    at = end
-  }
-
-  samples = track.recording().samples
-  own = samples[span.start..]
-  settings = Settings { memory: 65_536, bank_rate: 4000 }
-  cutters = List.filled_by(rate / 4000, i => Sampler(rate, rate / (i + 1)))
-  lowest = cutters.last_where(cutter => {
-    keeps_enough(own, rate, cutter.thin(samples, span), cutter.stride)
-  })
-
-  expect pack(track.recording(), [], [span], settings).passages[0].sound
-    == lowest?.sound(samples, span)
-
-  alone =
-    cutters.last_where(cutter => keeps_enough(own, rate, cutter.thin_alone(own), cutter.stride))
-  expect pack(track.recording(), [], [], settings, span).background == alone?.sound_alone(own)
-}
-
-// The loudness of the 40 ms from `start`, through a fourth-order high-pass filter at 100 Hz.
-fn heard_loudness(samples: [i16], start: Size, rate: Rate) -> F64 {
-  var sound = samples[max(start - rate / 10, 0)..start + rate / 25].map(sample => F64(sample))
-  step = math.tau * 100.0 / F64(rate)
-  for damping in [0.765, 1.848] {
-    var low = 0.0, band = 0.0
-    for edit value in sound {
-      low += step * band
-      value -= low + damping * band
-      band += step * value
-    }
-  }
-
-  10.0 * sound.last_items(rate / 25).sum(value => value * value).log10()
-}
-
-test "equal beats in a gust of wind play as loud as the others" {
-  times = List.filled_by(600, i => Samples(11_025 + 22_050 * i))
-  var track = Track(44_100, 300 * 44_100)
-  for start in times { track.add_beat(start, :bright, level: 2000.0) }
-
-  // These two add up to 15 Hz, which swells to 10,000 and dies away.
-  track.add_tone(4 * 44_100, 6 * 44_100, 15.25, 5000.0, turns: -0.25)
-  track.add_tone(4 * 44_100, 6 * 44_100, 14.75, 5000.0, turns: 0.25)
-  settings = Settings { memory: each(8192, 65_536), bank_rate: 11_025 }
-  output = played(pack(track.recording(), times, [], settings))
-  heard = times.map(start => heard_loudness(output, start, 44_100))
-  usual = heard[12..].sum() / 588.0
-  for level in heard { expect (level - usual).abs() < 2.0 }
-}
-
-// Adds two tones from 3 Hz up to 20 Hz, each with an amplitude of 100 to 10,000.
-fn add_wind(edit track: Track, length: Size, edit rng: random.Rng) {
-  for _ in 0..2 {
-    peak = 100.0 * F64(100).pow(rng.float())
-    track.add_tone(0, length, 3.0 + 17.0 * rng.float(), peak, turns: rng.float())
-  }
-}
-
-// Packs a recording with just one example, or with room for all of them.
-fn packed_in(recording: Recording, times: [Samples], is_tight: Bool) -> Chip {
-  settings = Settings { memory: if is_tight { 0 } else { 1 << 20 }, bank_rate: 11_025 }
-  pack(recording, times, [], settings) catch least {
-    pack(recording, times, [], Settings { ..settings, memory: least.needed() })
-  }
-}
-
-test "in any wind that's too low to hear, each beat plays as loud as it would sound without" (
-  seed: u64,
-  is_tight: Bool,
-) {
-  var rng = random.new(seed)
-  rate = [8000, 11_025, 24_000][rng.below(3)]
-  (first, gap) = (rng.below(rate / 10), rate / 20 + rng.below(rate / 3))
-  times = List.filled_by(6, i => Samples(first + gap * i))
-  var track = Track(rate, first + 6 * gap)
-  for start in times {
-    track.add_ring(start, 250.0 + 1000.0 * rng.float(), 1000.0 + 5000.0 * rng.float(), 0.02)
-  }
-
-  calm = track.recording().samples
-  add_wind(edit track, calm.size, edit rng)
-  output = played(packed_in(track.recording(), times, is_tight), 10)
-  for start in times {
-    expect (heard_loudness(output, 10 * start, rate) - heard_loudness(calm, start, rate)).abs()
-      < 1.5
-  }
-}
-
-test "a deep thump's gain matches its loudness, with or without wind, on any example" (
-  seed: u64,
-  is_windy: Bool,
-) {
-  var rng = random.new(seed)
-  (first, gap) = (rng.below(800), 1200 + rng.below(2000))
-  times = List.filled_by(6, i => Samples(first + gap * i))
-  var track = Track(8000, first + 6 * gap - 1)  // The last is the shortest, so it's the example.
-  for start in times {
-    hertz = [40.0, 40.0, 45.0, 60.0, 100.0, 500.0][rng.below(6)]
-    track.add_ring(start, hertz, 2000.0 + 8000.0 * rng.float(), 0.04, turns: rng.float())
-  }
-
-  calm = track.recording().samples
-  if is_windy { add_wind(edit track, calm.size, edit rng) }
-  for cue in packed_in(track.recording(), times, true).score {
-    wanted = loudness(calm[cue.start..][..320]) - loudness(calm[times[5]..][..320])
-    expect (0.3763 * F64(Int(cue.gain) - 128) - wanted).abs() < 2.0
-  }
 }

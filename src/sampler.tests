@@ -1,4 +1,7 @@
-import ./locomotive { Track }
+import random
+import ./locomotive { Track, loudness }
+import ./mixer { played }
+import ./packer { Settings, TooLarge, pack }
 
 test "the bank's rate is never below the one that's asked for, if the recording's isn't" {
   expect [8000, 22_049, 44_100, 48_000, 96_000].map(rate => Sampler(rate, 11_025).stride)
@@ -75,4 +78,74 @@ test "a tenth only has to be kept if it has half of the passage's mean power" {
 
 test "a silent passage needs no higher rate, whatever its offset" (offset: i16) {
   expect stride_for(List.filled(20_000, offset)) == 4
+}
+
+test "a whistle's short high note is heard, and so is the long low one after it" {
+  var track = Track(44_100, 220_500)
+  track.add_tone(44_100, 66_150, 7000.0, 16_000.0)
+  track.add_tone(66_150, 198_450, 700.0, 8000.0)
+  recording = track.recording()
+  marked = [Span { start: 44_100, end: 198_450 }]
+  output = played(pack(recording, [], marked, Settings { memory: 1 << 20, bank_rate: 11_025 }))
+  for (from, to) in [(44_100, 66_150), (66_150, 198_450)] {
+    expect (loudness(output[from..to]) - loudness(recording.samples[from..to])).abs() < 3.0
+  }
+
+  expect pack(recording, [], marked, Settings {
+    memory: 65_536,
+    bank_rate: 11_025,
+  }) fails TooLarge { passages: 77_184, .. }
+}
+
+fn variance(values: [F64]) -> F64 {
+  mean = values.sum() / F64(values.size)
+  values.sum(value => (value - mean).powi(2)) / F64(values.size)
+}
+
+// Whether the whole stretch, and each loud tenth of a second in it, still has half of its power.
+fn keeps_enough(own: [i16], rate: Rate, thinned: [F32], stride: Int) -> Bool {
+  count = max(10 * own.size / rate, 1)
+  var recorded = List.filled(count, List<F64>()), kept = List.filled(count, List<F64>())
+  for at, sample in own {
+    tenth = min(10 * at / rate, count - 1)
+    recorded[tenth].push(F64(sample))
+    if at % stride == 0 { kept[tenth].push(thinned[at / stride]) }
+  }
+
+  whole = variance(recorded.flat_map(tenth => tenth))
+  for i, tenth in recorded {
+    if variance(tenth) >= whole / 2.0 and variance(kept[i]) < variance(tenth) / 2.0 { return false }
+  }
+
+  variance(kept.flat_map(tenth => tenth)) >= whole / 2.0
+}
+
+test "any tune gets the lowest rate that keeps half of each loud tenth, and of the whole" (
+  seed: u64,
+) {
+  var rng = random.new(seed)
+  rate = [11_025, 16_000, 22_050][rng.below(3)]
+  span = Span { start: rng.below(rate / 10), end: rate / 7 + rng.below(rate / 2) }
+  var track = Track(rate, span.end), at = span.start
+  while at < span.end {
+    end = min(at + 1 + rng.below(rate / 5), span.end)
+    hertz = 200.0 * (0.45 * F64(rate) / 200.0).pow(rng.float())
+    track.add_tone(at, end, hertz, 2000.0 + 12_000.0 * rng.float())
+    at = end
+  }
+
+  samples = track.recording().samples
+  own = samples[span.start..]
+  settings = Settings { memory: 65_536, bank_rate: 4000 }
+  cutters = List.filled_by(rate / 4000, i => Sampler(rate, rate / (i + 1)))
+  lowest = cutters.last_where(cutter => {
+    keeps_enough(own, rate, cutter.thin(samples, span), cutter.stride)
+  })
+
+  expect pack(track.recording(), [], [span], settings).passages[0].sound
+    == lowest?.sound(samples, span)
+
+  alone =
+    cutters.last_where(cutter => keeps_enough(own, rate, cutter.thin_alone(own), cutter.stride))
+  expect pack(track.recording(), [], [], settings, span).background == alone?.sound_alone(own)
 }
