@@ -1,5 +1,5 @@
 #!/bin/sh
-# Packs into standard output and other streams, which a simulated machine doesn't have.
+# Packs and plays into links, standard output and other streams, on a real machine.
 set -eu
 
 python3 -B "$(dirname "$0")/locomotive.py" engine.wav > /dev/null
@@ -78,3 +78,30 @@ for name in /dev/null to_null; do
 done
 
 "$PROGRAM" pack engine.wav -o /dev/zero | cmp - summary
+
+# The recording isn't replaced, by its own name or through a link.
+cp engine.wav kept.wav
+ln -s engine.wav soft.wav
+ln engine.wav hard.wav
+for name in engine.wav soft.wav hard.wav; do
+  code=0
+  "$PROGRAM" play engine.chip -o "$name" 2> error || code=$?
+  [ "$code" = 2 ]
+  grep -q "won't replace it" error
+  cmp "$name" kept.wav
+done
+
+# `play` writes to a pipe or a device too, without reading it first.
+"$PROGRAM" play engine.chip -o played.wav
+timeout 60 cat pipe > piped.wav &
+timeout 60 "$PROGRAM" play engine.chip -o pipe
+wait
+cmp piped.wav played.wav
+"$PROGRAM" play engine.chip -o /dev/stdout > printed.wav
+cmp printed.wav played.wav
+"$PROGRAM" play engine.chip -o /dev/null
+
+# Unlike `pack`, it can't write to every device.
+code=0
+"$PROGRAM" play engine.chip -o /dev/zero 2> error || code=$?
+[ "$code" = 3 ]

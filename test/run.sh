@@ -21,25 +21,3 @@ cmp engine.chip again.chip
 "$PROGRAM" play engine.chip -o 100.wav
 "$PROGRAM" play engine.chip -o - --speed 50 | cat > 50.wav
 python3 -B "$(dirname "$0")/listen.py" engine.wav 100.wav 50.wav made
-
-# The recording isn't replaced, by its own name or through a link.
-cp engine.wav kept.wav
-ln -s engine.wav soft.wav
-ln engine.wav hard.wav
-for name in engine.wav soft.wav hard.wav; do
-  code=0
-  "$PROGRAM" play engine.chip -o "$name" 2> error || code=$?
-  [ "$code" = 2 ]
-  grep -q "won't replace it" error
-  cmp "$name" kept.wav
-done
-
-# A pipe or a device is written to, without being read first.
-mkfifo pipe
-timeout 60 cat pipe > piped.wav &
-timeout 60 "$PROGRAM" play engine.chip -o pipe
-wait
-cmp piped.wav 100.wav
-"$PROGRAM" play engine.chip -o /dev/stdout > printed.wav
-cmp printed.wav 100.wav
-"$PROGRAM" play engine.chip -o /dev/null
