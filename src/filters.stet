@@ -1,6 +1,6 @@
 // Splits a recording into four frequency bands, which are filtered side by side in one vector.
 import math { pi }
-import ./audio { Rate, Recording }
+import ./audio { Rate }
 
 pub const bands = 4
 pub type PerBand = [F32; bands]
@@ -11,24 +11,14 @@ const highest_center = 0.35  // as a share of the sample rate
 // Added to each band's power, so that a few stray bits in digital silence count for nothing.
 pub const power_floor: F32 = 4.0
 
-// Eight bits round faint hiss to silence, with stray samples that are one step from it. This many
-// together count for nothing.
-const max_strays = 5
-
 // At a lower rate the upper bands are moved down, and get narrower.
 pub fn has_room_for_all(rate: Rate) -> Bool { centers[bands - 1] <= highest_center * F64(rate) }
 
 // A band-pass filter, and then a high-pass one that keeps rumble and whistles out of the bands
 // above them. A second band-pass filter would do that too, but would blur the start of a beat.
-pub type Filters {
-  band_pass: Biquad,
-  high_pass: Biquad,
-  settling_time: Size,
-  stray_size: Int,  // 0 if the recording had more than eight bits
-}
+pub type Filters { band_pass: Biquad, high_pass: Biquad, pub readonly settling_time: Size }
 
-pub fn Filters.new(recording: Recording) -> Filters {
-  rate = recording.rate
+pub fn Filters.new(rate: Rate) -> Filters {
   var band_pass = Biquad {}, high_pass = Biquad {}
   for band, center in centers {
     angle = 2.0 * pi * min(center / F64(rate), highest_center)
@@ -40,19 +30,7 @@ pub fn Filters.new(recording: Recording) -> Filters {
     high_pass.set(band, [gain, -2.0 * gain, gain], corner, 0.7 * corner.sin())
   }
 
-  stray_size = if recording.was_eight_bit { audio.eight_bit_step } else { 0 }
-  Filters { band_pass, high_pass, settling_time: audio.samples_in(20, rate), stray_size }
-}
-
-// Returns the mean power that stray samples can give each band, over that many samples. At worst a
-// few add up to one large click. Many are rounding noise, with a twelfth of a step's square in each
-// sample, and a click with the same energy stands for that.
-pub fn Filters.stray_power(self, length: Size) -> PerBand {
-  steps = max(F64(max_strays), (F64(length) / 12.0).sqrt())
-  var click = List.filled(length, i16(0))
-  click[0] = i16((steps * F64(@stray_size)).round().to_int() else panic("it's finite"))
-  var running = RunningFilters { filters: self, offset: 0.0 }
-  running.mean_power(click)
+  Filters { band_pass, high_pass, settling_time: audio.samples_in(20, rate) }
 }
 
 // Grows with the band's width.
@@ -65,17 +43,8 @@ pub type RunningFilters {
   high_pass: State = State {},
 }
 
-// Returns filters that are ready for the sample at `position`.
-pub fn RunningFilters.at(samples: [i16], filters: Filters, position: Size) -> RunningFilters {
-  from = max(position - filters.settling_time, 0)
-
-  // If a stray sample were taken for the offset, all the rest would be a step away from it.
-  first = samples[from..].first_items(2 * max_strays + 1)
-  median = first.sorted()[first.size / 2]
-  offset = if (Int(first[0]) - median).abs() <= filters.stray_size { median } else { first[0] }
-  var running = RunningFilters { filters, offset: F32(offset) }
-  for sample in samples[from..position] { _ = running.next(sample) }
-  running
+pub fn RunningFilters.new(filters: Filters, resting_level: i16) -> RunningFilters {
+  RunningFilters { filters, offset: F32(resting_level) }
 }
 
 pub inline fn RunningFilters.next(edit self, sample: i16) -> PerBand {

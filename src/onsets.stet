@@ -3,6 +3,9 @@
 // The recording is split into four frequency bands, so that neither rumble nor hiss can hide a
 // beat. A first pass finds the moments at which the bands grow louder, to the nearest hop of 5 ms.
 // A second looks around each of those for the sample at which the quiet gives way to the loud.
+// An 8-bit recording needs more care in both, which is all in strays.stet.
+part strays
+
 import parallel
 import ./audio { Rate, Recording, Samples }
 import ./filters { Filters, PerBand, RunningFilters, bands }
@@ -25,34 +28,32 @@ pub fn find(recording: Recording, min_rise: F64) -> List<Samples> {
   claim every i in 1..result.size { result[i - 1] < result[i] }
   claim every start in result { start < recording.samples.size }
 
-  bank = Filters(recording)
+  bank = Filters(recording.rate)
   hop = audio.samples_in(hop_ms, recording.rate)
-  envelope = Envelope.measure(recording.samples, bank, hop)
-  strays = bank.stray_power(window_hops * hop)
+  strays = strays_in(recording, bank, window_hops * hop)
+  envelope = Envelope.measure(recording.samples, bank, strays, hop)
   rises = parallel.filled_by(envelope.powers.size, at => {
     step = envelope.step_at(at)
     window = recording.samples[at * hop..].first_items(window_hops * hop)
-    may_be_hiss = recording.was_eight_bit and is_nearly_still(window)
-    (if may_be_hiss { step.over(strays) } else { step }).decibels(recording.rate)
+    (strays?.step_for_rise(step, window) else step).decibels(recording.rate)
   })
 
   peaks = find_peaks(rises, min_rise)
   parallel.map(peaks, peak => {
     from = max(peak - look_back_hops, 0) * hop
     to = min((peak + window_hops) * hop, recording.samples.size)
-
-    // A stray sample just before a beat isn't its start, unless the beat is as faint as they are.
-    var step = envelope.step_at(peak)
-    if F64(step.over(strays).decibels(recording.rate)) >= min_rise { step = step.over(strays) }
-    Samples(exact_start(recording.samples, bank, from, to, step))
+    measured = envelope.step_at(peak)
+    step = strays?.step_for_start(measured, recording.rate, min_rise) else measured
+    Samples(exact_start(recording.samples, bank, strays, from, to, step))
   })
 }
 
-// Whether there's a resting level that no sample is more than one 8-bit step from.
-simd fn is_nearly_still(samples: [i16]) -> Bool {
-  var low = samples[0], high = samples[0]
-  for sample in samples { (low, high) = (min(low, sample), max(high, sample)) }
-  Int(high) - low <= 2 * audio.eight_bit_step
+// Returns filters that are ready for the sample at `position`.
+fn running_at(samples: [i16], bank: Filters, strays: Strays?, position: Size) -> RunningFilters {
+  from = max(position - bank.settling_time, 0)
+  var running = RunningFilters(bank, strays?.resting_level(samples[from..]) else samples[from])
+  for sample in samples[from..position] { _ = running.next(sample) }
+  running
 }
 
 // Returns each hop whose rise is enough, and is the largest nearby. The earliest wins a tie.
@@ -79,7 +80,14 @@ fn find_peaks(rises: [F32], min_rise: F64) -> List<Size> {
 // Returns the likeliest sample in from..to for the step to happen on, if the sound is noise of one
 // power before it and of another after. That's where the running total of the evidence for the
 // louder power is lowest.
-fn exact_start(samples: [i16], bank: Filters, from: Size, to: Size, step: Step) -> Size {
+fn exact_start(
+  samples: [i16],
+  bank: Filters,
+  strays: Strays?,
+  from: Size,
+  to: Size,
+  step: Step,
+) -> Size {
   proved require from < to and from != 1
 
   claim from <= result < to
@@ -94,7 +102,7 @@ fn exact_start(samples: [i16], bank: Filters, from: Size, to: Size, step: Step) 
     toll += weight * (step.after[band] / step.before[band]).ln()
   }
 
-  var running = RunningFilters.at(samples, bank, from)
+  var running = running_at(samples, bank, strays, from)
   var total = F64(0), lowest = F64(0), start = from
   for at in from..to {
     if total < lowest { (lowest, start) = (total, at) }
@@ -111,17 +119,6 @@ fn exact_start(samples: [i16], bank: Filters, from: Size, to: Size, step: Step) 
 // Each band's mean power just before a moment, and just after it.
 type Step { before: PerBand, after: PerBand }
 
-// The part of the step that's above a floor.
-fn Step.over(self, floor: PerBand) -> Step {
-  var step = self
-  for band in 0..bands {
-    step.before[band] = max(@before[band], floor[band])
-    step.after[band] = max(@after[band], floor[band])
-  }
-
-  step
-}
-
 // The mean rise of all the bands, or of the upper two if that's more. A whistle drowns the lower
 // ones. Narrow bands waver too much to be trusted by themselves, and at a low rate all are narrow.
 fn Step.decibels(self, rate: Rate) -> F32 {
@@ -136,12 +133,12 @@ type Envelope {
   background: PerBand,    // stands for the hops before the recording began
 }
 
-fn Envelope.measure(samples: [i16], bank: Filters, hop: Size) -> Envelope {
+fn Envelope.measure(samples: [i16], bank: Filters, strays: Strays?, hop: Size) -> Envelope {
   claim result.powers.size == samples.size / hop
 
   var powers = List.filled(samples.size / hop, [F32(0); bands])
   powers.parallel_chunks(hops_per_task, (first, edit part) => {
-    var running = RunningFilters.at(samples, bank, first * hop)
+    var running = running_at(samples, bank, strays, first * hop)
     for i, edit power in part { power = running.mean_power(samples.chunk(first + i, hop)) }
   })
 

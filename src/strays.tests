@@ -1,12 +1,9 @@
-// Finding the beats of an 8-bit recording, among its stray samples.
 import random
-import ./audio { Recording }
 import ./locomotive { Track }
-import ./onsets
 import ./wav
 
-fn eight_bit_beats(rate: Int, samples: [u8], rise: F64 = 4.0) -> List<audio.Samples> {
-  onsets.find(wav.decode(wav.pcm_file(rate, 8, samples)), rise)
+fn eight_bit_beats(rate: Int, samples: [u8], rise: F64 = 4.0) -> List<Samples> {
+  find(wav.decode(wav.pcm_file(rate, 8, samples)), rise)
 }
 
 test "no five stray 8-bit samples are a beat, at any rate or resting level" (seed: u64) {
@@ -48,5 +45,5 @@ test "a deep thump of a few 8-bit steps is a beat, though the filters hear littl
 test "with more than eight bits, a click as small as an 8-bit step is still a beat" {
   var samples = List.filled(8000, i16(0))
   samples[2600] = 256
-  expect onsets.find(wav.decode(wav.file_of(Recording { rate: 8000, samples })), 4.0) == [2600]
+  expect find(wav.decode(wav.file_of(Recording { rate: 8000, samples })), 4.0) == [2600]
 }
