@@ -5,7 +5,7 @@ import ./chip { Cue, Sound }
 import ./groups
 import ./mulaw
 import ./rumble
-import ./sampler { Sampler, Span }
+import ./sampler { Sampler, Span, power_of }
 import ./spectrum { Analyzer, Spectrum }
 
 // A beat lasts until the next one, or for this long.
@@ -13,14 +13,6 @@ const max_beat_ms = 400
 
 // A beat's loudness is measured over this much of its start.
 const attack_ms = 40
-
-// Rumble is ignored if its energy, in the whole beat, is up to this share of the attack's. That's
-// about one step of gain.
-const faint_rumble: F32 = 0.1
-
-// It's taken out of the beat's sound if its power is over this share of the attack's. A deep
-// thump's own lowest part is less than that.
-const strong_rumble: F32 = 0.5
 
 pub data Beat {
   span: Span,
@@ -106,25 +98,19 @@ fn limit_covered_levels(edit beats: [Beat]) {
 
 pub data Heard { sound: List<F32>, attack_power: F32 }
 
-// Returns a beat's own samples at the bank's rate, and how loud they are. Strong rumble is taken
-// out of them, since an example that began in the middle of its wave would begin with a click.
+// Returns a beat's own samples at the bank's rate, and how loud its attack is. Strong rumble is
+// taken out of them, since an example that began in the middle of its wave would begin with a
+// click.
 pub fn hear(recording: Recording, span: Span, cutter: Sampler) -> Heard {
-  own = cutter.thin_alone(recording.samples[span.start..span.end])
+  recorded = cutter.thin_alone(recording.samples[span.start..span.end])
   low = rumble.under(recording, span, cutter.stride)
-  calm = List.filled_by(own.size, i => own[i] - low.wave[i])
-
+  calm = low.taken_from(recorded)
   attack = audio.samples_in(attack_ms, recording.rate).ceil_div(cutter.stride)
-  audible = sampler.power_of(calm.first_items(attack))
-
-  // Rumble is judged by what taking it out removes, so the trace of a loud sound nearby doesn't
-  // count. Slow rumble hardly varies in a short beat, and only shows against the steady offset.
-  swing = sampler.power_about(own, low.offset) - sampler.power_about(calm, 0.0)
-  if swing > strong_rumble * audible { return Heard { sound: calm, attack_power: audible } }
-
-  removed = sampler.power_of(own) - sampler.power_of(calm)
-  has_rumble = removed * F32(own.size) > faint_rumble * audible * F32(attack)
-  attack_power = if has_rumble { audible } else { sampler.power_of(own.first_items(attack)) }
-  Heard { sound: own, attack_power }
+  match low.strength(recorded, calm, attack) {
+    :faint => Heard { attack_power: power_of(recorded.first_items(attack)), sound: recorded }
+    :moderate => Heard { attack_power: power_of(calm.first_items(attack)), sound: recorded }
+    :strong => Heard { attack_power: power_of(calm.first_items(attack)), sound: calm }
+  }
 }
 
 // Returns the spectra of the sounds as the chip holds them, with the noise that companding adds.

@@ -1,11 +1,12 @@
-// Works out the part of a recording that's too low to hear, such as wind.
+// Works out the part of a recording that's too low to hear, such as wind, and how much it matters
+// to a beat.
 //
 // A beat's first 40 ms are less than one cycle of 20 Hz. So rumble can only be told from a deep
 // thump by the sound around the beat.
 import math { pi }
 import ./audio { Recording }
 import ./chip { Stride }
-import ./sampler { Span }
+import ./sampler { Span, power_about, power_of }
 
 // Rumble is slow, so it's found from the means of blocks of about a millisecond.
 const block_rate = 1000
@@ -17,6 +18,19 @@ const reach_ms = 300
 
 // Beyond the recording's ends, each block is predicted from this many before it.
 const prediction_order = 48
+
+// Rumble is faint if its energy, in the whole beat, is up to this share of the attack's. That's
+// about one step of gain.
+const faint_share: F32 = 0.1
+
+// It's strong if its power is over this share of the attack's. A deep thump's own lowest part is
+// less than that.
+const strong_share: F32 = 0.5
+
+pub type Strength =
+  | faint     // It's ignored.
+  | moderate  // It's left out of the beat's loudness.
+  | strong    // It's taken out of the beat's sound too.
 
 pub data Rumble {
   wave: List<F32>,  // at a span's first sample, and each stride after it
@@ -44,6 +58,25 @@ pub simd fn under(recording: Recording, span: Span, stride: Stride) -> Rumble {
 
   // Unlike the mean, the median isn't moved by a loud sound beside the span.
   Rumble { wave, offset: F32(known.sorted()[known.size / 2]) }
+}
+
+pub fn Rumble.taken_from(self, recorded: [F32]) -> List<F32> {
+  List.filled_by(recorded.size, i => recorded[i] - @wave[i])
+}
+
+// Judges the rumble against a beat's attack, which is its first `attack_length` samples. `calm` is
+// the beat with the rumble taken out. Only what that removes counts, and not the wave itself, which
+// has a trace of any loud sound nearby.
+pub fn Rumble.strength(self, recorded: [F32], calm: [F32], attack_length: Size) -> Strength {
+  attack_power = power_of(calm.first_items(attack_length))
+
+  // Slow rumble hardly varies in a short beat, and only shows against the steady offset.
+  rumble_power = power_about(recorded, @offset) - power_about(calm, 0.0)
+  if rumble_power > strong_share * attack_power { return :strong }
+
+  // Only the part that varies can add to a beat's loudness.
+  varying_energy = (power_of(recorded) - power_of(calm)) * F32(recorded.size)
+  if varying_energy > faint_share * attack_power * F32(attack_length) { :moderate } else { :faint }
 }
 
 // A sinc in a Blackman window, which is flat enough for wind that's far stronger than a beat. The
