@@ -17,3 +17,15 @@ pub data Recording { rate: Rate, samples: List<i16>, was_eight_bit: Bool = false
 
 // Returns how many whole samples there are in that many milliseconds.
 pub fn samples_in(milliseconds: u16, rate: Rate) -> Samples { Int(milliseconds) * rate / 1000 }
+
+// The samples from `start` up to `end`.
+pub data Span { start: Samples, end: Samples } where start < end
+
+pub fn Span.length(self) -> Samples { @end - @start }
+
+// Whether each span ends before any later one starts.
+pub spec fn are_in_order(spans: [Span]) -> Bool {
+  every j in 0..spans.size {
+    every i in 0..j { spans[i].end <= spans[j].start }
+  }
+}

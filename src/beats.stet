@@ -1,11 +1,12 @@
 // Measures each beat of a recording, and writes the score that plays them with a few examples.
 import parallel
-import ./audio { Rate, Recording, Samples }
+import ./audio { Rate, Recording, Samples, Span }
 import ./chip { Cue, Sound }
 import ./groups
+import ./meter { power_of }
 import ./mulaw
 import ./rumble
-import ./sampler { Sampler, Span, power_of }
+import ./sampler { Sampler }
 import ./spectrum { Analyzer, Spectrum }
 
 // A beat lasts until the next one, or for this long.
@@ -28,7 +29,7 @@ pub fn measure(
   passages: [Span],
   cutter: Sampler,
 ) -> List<Beat> {
-  proved require sampler.are_in_order(passages)
+  proved require audio.are_in_order(passages)
 
   claim result.size == starts.size
   claim every i, beat in result { beat.span.start == starts[i] }

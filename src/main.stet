@@ -6,7 +6,7 @@ import cli
 import io
 import settings
 import system
-import ./audio { Recording }
+import ./audio { Recording, Span }
 import ./chip { Chip }
 import ./image
 import ./journey { Journey }
@@ -15,7 +15,7 @@ import ./mixer
 import ./onsets
 import ./packer
 import ./report
-import ./sampler { Span }
+import ./sampler
 import ./wav
 
 // An image is only saved if it fits the memory that the command line gave.

@@ -1,6 +1,5 @@
 // The stretches that the user marks: passages such as whistles, and the background.
-import ./audio { Rate, Samples }
-import ./sampler { Span }
+import ./audio { Rate, Samples, Span }
 
 type Seconds = Decimal(6)
 
@@ -54,7 +53,7 @@ pub spec fn are_kept_in(marks: [Mark], spans: [Span], rate: Int) -> Bool {
 pub fn passages(marks: [Mark], rate: Rate, length: Samples) -> List<Span> fails BadMark {
   claim succeeds == every mark in marks { mark.start(rate) < mark.end(rate) <= length }
   claim if succeeds {
-    are_kept_in(marks, result, rate) and sampler.are_in_order(result)
+    are_kept_in(marks, result, rate) and audio.are_in_order(result)
   }
 
   join(marks.map(mark => mark.span(rate, length)).sorted_by(span => span.start))
@@ -76,7 +75,7 @@ fn join(spans: [Span]) -> List<Span> {
     }
   }
 
-  claim sampler.are_in_order(result)
+  claim audio.are_in_order(result)
 
   var merged = List<Span>()
   for done, span in spans {

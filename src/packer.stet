@@ -1,10 +1,10 @@
 // Turns a recording and its beats into a bank and a score that fit the chip.
-import ./audio { Recording, Samples }
+import ./audio { Recording, Samples, Span }
 import ./beats { Beat }
 import ./chip { Chip, Passage, Sound }
 import ./groups
 import ./image
-import ./sampler { BankRate, Sampler, Span }
+import ./sampler { BankRate, Sampler }
 
 pub data Settings { memory: Size, bank_rate: BankRate }
 
@@ -24,7 +24,7 @@ pub fn pack(
   settings: Settings,
   steady: Span? = none,
 ) -> Chip fails TooLarge {
-  proved require sampler.are_in_order(marked)
+  proved require audio.are_in_order(marked)
 
   // The whole image fits.
   claim if succeeds { image.size_of(result) <= settings.memory }

@@ -4,9 +4,9 @@
 // A beat's first 40 ms are less than one cycle of 20 Hz. So rumble can only be told from a deep
 // thump by the sound around the beat.
 import math { pi }
-import ./audio { Recording }
+import ./audio { Recording, Span }
 import ./chip { Stride }
-import ./sampler { Span, power_about, power_of }
+import ./meter { power_about, power_of }
 
 // Rumble is slow, so it's found from the means of blocks of about a millisecond.
 const block_rate = 1000

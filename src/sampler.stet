@@ -1,22 +1,11 @@
 // Cuts stretches out of a recording, at the bank's sample rate.
 import math { pi }
-import ./audio { Rate, Samples }
+import ./audio { Rate, Samples, Span }
 import ./chip { Sound, Stride }
+import ./meter { power_of }
 import ./mulaw
 
 pub type BankRate = Int where 4000 <= it <= audio.max_rate
-
-// The samples from `start` up to `end`.
-pub data Span { start: Samples, end: Samples } where start < end
-
-pub fn Span.length(self) -> Samples { @end - @start }
-
-// Whether each span ends before any later one starts.
-pub spec fn are_in_order(spans: [Span]) -> Bool {
-  every j in 0..spans.size {
-    every i in 0..j { spans[i].end <= spans[j].start }
-  }
-}
 
 // How many kept samples the low-pass filter reaches on each side.
 const reach = 8
@@ -82,16 +71,6 @@ fn tenths(length: Samples, rate: Rate) -> List<Span> {
     start: (i * rate).ceil_div(10),
     end: if i + 1 == count { length } else { ((i + 1) * rate).ceil_div(10) },
   })
-}
-
-// The mean square of a sound, without any steady offset.
-pub fn power_of(sound: [F32]) -> F32 {
-  // A sum of F32s is rounded, and would leave some power in a tenth that's only an offset.
-  power_about(sound, sound.sum(value => F64(value)) / F64(sound.size))
-}
-
-pub fn power_about(sound: [F32], offset: F64) -> F32 {
-  F32(sound.sum(value => (value - offset).powi(2)) / F64(sound.size))
 }
 
 // Returns the span's first sample and each stride after it, without the frequencies that are too
