@@ -103,7 +103,7 @@ pub data Heard { sound: List<F32>, attack_power: F32 }
 // taken out of them, since an example that began in the middle of its wave would begin with a
 // click.
 pub fn hear(recording: Recording, span: Span, cutter: Sampler) -> Heard {
-  recorded = cutter.thin_alone(recording.samples[span.start..span.end])
+  recorded = cutter.thin(sampler.alone(recording.samples, span))
   low = rumble.under(recording, span, cutter.stride)
   calm = low.taken_from(recorded)
   attack = audio.samples_in(attack_ms, recording.rate).ceil_div(cutter.stride)

@@ -1,10 +1,10 @@
 // Turns a recording and its beats into a bank and a score that fit the chip.
-import ./audio { Recording, Samples, Span }
+import ./audio { Rate, Recording, Samples, Span }
 import ./beats { Beat }
 import ./chip { Chip, Passage, Sound }
 import ./groups
 import ./image
-import ./sampler { BankRate, Sampler }
+import ./sampler { BankRate, Excerpt, Sampler }
 
 pub data Settings { memory: Size, bank_rate: BankRate }
 
@@ -116,7 +116,9 @@ pub fn pack(
 
 // The sound of a marked place. It's optional so that a claim can ask about any place.
 fn passage_at(recording: Recording, span: Span, cutter: Sampler) -> Sound? {
-  cutter.fit_for(recording.samples, span, recording.rate).sound(recording.samples, span)
+  excerpt = sampler.in_context(recording.samples, span)
+  fitted = cutter.fit_for(excerpt, recording.rate)
+  fitted.compand(fitted.thin(excerpt), span.length())
 }
 
 // The same for a beat, whose sound is its own samples, less any strong rumble.
@@ -156,17 +158,20 @@ fn cut_passages(recording: Recording, marked: [Span], cutter: Sampler) -> List<P
 
   marked.map(span => Passage {
     start: span.start,
-    sound: cutter.fit_for(recording.samples, span, recording.rate).sound(recording.samples, span),
+    sound: cut_to_fit(sampler.in_context(recording.samples, span), recording.rate, cutter),
   })
 }
 
-// Its rate is chosen as a passage's is. It's filtered alone, or the edge of a beat or a whistle
-// beside it would be heard at every repeat.
 fn cut_background(recording: Recording, span: Span, cutter: Sampler) -> Sound {
   claim result.length == span.length()
 
-  own = recording.samples[span.start..span.end]
-  cutter.fit_for(own, Span { start: 0, end: own.size }, recording.rate).sound_alone(own)
+  cut_to_fit(sampler.alone(recording.samples, span), recording.rate, cutter)
+}
+
+// Returns a passage or a background, at the rate that it needs.
+fn cut_to_fit(excerpt: Excerpt, rate: Rate, cutter: Sampler) -> Sound {
+  fitted = cutter.fit_for(excerpt, rate)
+  fitted.compand(fitted.thin(excerpt), excerpt.span.length())
 }
 
 fn cut_examples(

@@ -115,14 +115,16 @@ test "in a thinned bank, each beat plays the closest stored beat, at its own lou
   })
 
   sources = contents.examples.map(example => {
-    spans.find_where(span => cutter.sound_alone(recording.samples[span.start..span.end]) == example)
-      else panic("each example is a real beat")
+    spans.find_where(
+      span => sampler.sound_of(cutter, sampler.all_of(recording.samples[span.start..span.end]))
+        == example
+    ) else panic("each example is a real beat")
   })
 
   expect 2 <= sources.size < 7 and not sources.has(4)
   expect contents.examples.all(example => example.stride == stride)
 
-  thinned = spans.map(span => cutter.thin_alone(recording.samples[span.start..span.end]))
+  thinned = spans.map(span => cutter.thin(sampler.all_of(recording.samples[span.start..span.end])))
   spectra = thinned.map(sound => spectrum.Analyzer(F64(rate) / F64(stride)).spectrum(sound))
   levels = thinned.map(sound => {
     attack = sound[..rate / 25 / stride]

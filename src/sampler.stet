@@ -1,4 +1,7 @@
-// Cuts stretches out of a recording, at the bank's sample rate.
+// Turns an excerpt of a recording into a sound for the chip.
+//
+// Every sound is thinned and then companded. A passage or a background first gets a sampler that
+// fits it. An example keeps the bank's, and may lose its rumble between the two steps.
 import math { pi }
 import ./audio { Rate, Samples, Span }
 import ./chip { Sound, Stride }
@@ -12,6 +15,26 @@ const reach = 8
 
 // Where the filter has halved a tone, as a share of the highest frequency that the bank can hold.
 const cutoff = 0.9
+
+// A span to store, in the samples that the filter may read. The filter reaches past the span's
+// ends, so it matters what's there.
+pub type Excerpt { samples: [i16], pub readonly span: Span }
+
+// Lets the filter read the sound on each side. This is for a passage, which is played once in its
+// own place, where that sound belongs.
+pub fn in_context(samples: [i16], span: Span) -> Excerpt {
+  claim result.span == span
+
+  Excerpt { samples, span }
+}
+
+// Gives the filter the span's own samples and no others. This is for an example or a background,
+// where the edge of a whistle or a beat beside it would be heard at every repeat.
+pub fn alone(samples: [i16], span: Span) -> Excerpt {
+  claim result.span.length() == span.length()
+
+  Excerpt { samples: samples[span.start..span.end], span: Span { start: 0, end: span.length() } }
+}
 
 pub type Sampler { pub readonly stride: Stride, taps: List<F32> }
 
@@ -40,12 +63,12 @@ fn with_stride(stride: Stride) -> Sampler {
   Sampler { stride, taps: taps.map(tap => F32(tap / total)) }
 }
 
-// Returns a sampler that keeps at least half of the power of the span, and of each loud tenth of a
-// second in it. That's this one, unless the sound is too high for it.
-pub fn Sampler.fit_for(self, samples: [i16], span: Span, rate: Rate) -> Sampler {
+// Returns a sampler that keeps at least half of the power of the excerpt, and of each loud tenth of
+// a second in it. That's this one, unless the sound is too high for it.
+pub fn Sampler.fit_for(self, excerpt: Excerpt, rate: Rate) -> Sampler {
   claim result.stride <= @stride
 
-  own = samples[span.start..span.end].map(sample => F32(sample))
+  own = excerpt.samples[excerpt.span.start..excerpt.span.end].map(sample => F32(sample))
   whole = power_of(own)
   loud = tenths(own.size, rate)
     .map(tenth => (tenth, power_of(own[tenth.start..tenth.end])))
@@ -53,7 +76,7 @@ pub fn Sampler.fit_for(self, samples: [i16], span: Span, rate: Rate) -> Sampler 
 
   for stride in reverse 2..=@stride {
     finer = with_stride(stride)
-    kept = finer.thin(samples, span)
+    kept = finer.thin(excerpt)
     keeps_loud_tenths = loud.all(((tenth, power)) => {
       power_of(kept[tenth.start.ceil_div(stride)..tenth.end.ceil_div(stride)]) >= power / 2.0
     })
@@ -73,11 +96,12 @@ fn tenths(length: Samples, rate: Rate) -> List<Span> {
   })
 }
 
-// Returns the span's first sample and each stride after it, without the frequencies that are too
+// Returns the excerpt's first sample and each stride after it, without the frequencies that are too
 // high for that rate.
-pub simd fn Sampler.thin(self, samples: [i16], span: Span) -> List<F32> {
-  require span.end <= samples.size
+pub simd fn Sampler.thin(self, excerpt: Excerpt) -> List<F32> {
+  require excerpt.span.end <= excerpt.samples.size
 
+  (samples, span) = (excerpt.samples, excerpt.span)
   half = @taps.size / 2
   var padded = List.filled(span.length() + 2 * half, F32(0))
   first = span.start - half
@@ -102,30 +126,11 @@ fn mirrored(samples: [i16], at: Int) -> i16 {
 
 expect [-4, -3, -2, -1, 3, 4].map(at => mirrored([1, 2, 3], at)) == [3, 3, 2, 1, 3, 2]
 
-// Returns the span as the chip stores it.
-pub fn Sampler.sound(self, samples: [i16], span: Span) -> Sound {
-  claim result.length == span.length() and result.stride == @stride
-
-  @compand(@thin(samples, span), span.length())
-}
-
-// The same for a sound of that length that's already thinned.
+// Returns thinned samples as the chip stores them. `length` counts the recording's samples.
 pub fn Sampler.compand(self, thinned: [F32], length: Samples) -> Sound {
   claim result.length == length and result.stride == @stride
 
   // A filter can overshoot full scale.
   codes = thinned.map(value => mulaw.compress(i16(value.round().to_int_clamped(-32_768, 32_767))))
   Sound { length, stride: @stride, codes }
-}
-
-// The filter reads past a span's ends. These two are given just a sound's own samples, so that
-// nothing of the whistle or the beat beside it can get in.
-pub fn Sampler.thin_alone(self, own: [i16]) -> List<F32> {
-  @thin(own, Span { start: 0, end: own.size })
-}
-
-pub fn Sampler.sound_alone(self, own: [i16]) -> Sound {
-  claim result.length == own.size and result.stride == @stride
-
-  @sound(own, Span { start: 0, end: own.size })
 }

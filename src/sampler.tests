@@ -3,6 +3,14 @@ import ./locomotive { Track, loudness }
 import ./mixer { played }
 import ./packer { Settings, TooLarge, pack }
 
+pub fn all_of(samples: [i16]) -> Excerpt {
+  in_context(samples, Span { start: 0, end: samples.size })
+}
+
+pub fn sound_of(cutter: Sampler, excerpt: Excerpt) -> Sound {
+  cutter.compand(cutter.thin(excerpt), excerpt.span.length())
+}
+
 test "the bank's rate is never below the one that's asked for, if the recording's isn't" {
   expect [8000, 22_049, 44_100, 48_000, 96_000].map(rate => Sampler(rate, 11_025).stride)
     == [1, 1, 4, 4, 8]
@@ -14,7 +22,10 @@ test "at the recording's own rate, the samples are only companded" (
   after: List<i16>,
 ) {
   samples = before + [one] + after
-  sound = Sampler(8000, 8000).sound(samples, Span { start: before.size, end: samples.size })
+  sound = sound_of(
+    Sampler(8000, 8000),
+    in_context(samples, Span { start: before.size, end: samples.size }),
+  )
   expect sound.codes == samples[before.size..].map(mulaw.compress)
 }
 
@@ -26,31 +37,30 @@ fn tone(hertz: F64) -> List<i16> {
 
 test "a low tone is kept, in step with the recording" {
   samples = tone(each(100.0, 1000.0, 3500.0))
-  thinned = Sampler(44_100, 11_025).thin(samples, Span { start: 101, end: 1902 })
+  thinned = Sampler(44_100, 11_025).thin(in_context(samples, Span { start: 101, end: 1902 }))
   expect thinned.size == 451
   for i, value in thinned { expect (value - F32(samples[101 + 4 * i])).abs() < 100.0 }
 }
 
 test "a tone that's too high for the bank is removed, and doesn't come back as a lower one" {
   samples = tone(each(6500.0, 10_000.0, 20_000.0))
-  thinned = Sampler(44_100, 11_025).thin(samples, Span { start: 101, end: 1902 })
+  thinned = Sampler(44_100, 11_025).thin(in_context(samples, Span { start: 101, end: 1902 }))
   expect thinned.all(value => value.abs() < 100.0)
 }
 
 test "a span may touch both ends of the recording" {
   size = each(1, 4, 5, 100)
-  sound =
-    Sampler(44_100, 11_025).sound(List.filled(size, i16(32_767)), Span { start: 0, end: size })
+  sound = sound_of(Sampler(44_100, 11_025), all_of(List.filled(size, i16(32_767))))
   expect sound.length == size and sound.codes.all(code => mulaw.expand(code) > 5000)
 }
 
 test "a steady offset stays steady, right to both ends" {
-  thinned = Sampler(44_100, 11_025).thin_alone(List.filled(each(1, 5, 100), i16(9000)))
+  thinned = Sampler(44_100, 11_025).thin(all_of(List.filled(each(1, 5, 100), i16(9000))))
   expect thinned.all(value => value.round() == 9000.0)
 }
 
 fn stride_for(samples: [i16]) -> Stride {
-  Sampler(44_100, 11_025).fit_for(samples, Span { start: 0, end: samples.size }, 44_100).stride
+  Sampler(44_100, 11_025).fit_for(all_of(samples), 44_100).stride
 }
 
 test "a passage gets just enough samples to keep half of its power" {
@@ -139,13 +149,14 @@ test "any tune gets the lowest rate that keeps half of each loud tenth, and of t
   settings = Settings { memory: 65_536, bank_rate: 4000 }
   cutters = List.filled_by(rate / 4000, i => Sampler(rate, rate / (i + 1)))
   lowest = cutters.last_where(cutter => {
-    keeps_enough(own, rate, cutter.thin(samples, span), cutter.stride)
+    keeps_enough(own, rate, cutter.thin(in_context(samples, span)), cutter.stride)
   })
 
   expect pack(track.recording(), [], [span], settings).passages[0].sound
-    == lowest?.sound(samples, span)
+    == lowest.map(cutter => sound_of(cutter, in_context(samples, span)))
 
-  alone =
-    cutters.last_where(cutter => keeps_enough(own, rate, cutter.thin_alone(own), cutter.stride))
-  expect pack(track.recording(), [], [], settings, span).background == alone?.sound_alone(own)
+  lowest_alone =
+    cutters.last_where(cutter => keeps_enough(own, rate, cutter.thin(all_of(own)), cutter.stride))
+  expect pack(track.recording(), [], [], settings, span).background
+    == lowest_alone.map(cutter => sound_of(cutter, all_of(own)))
 }
