@@ -55,7 +55,7 @@ pub fn schedule_journey(contents: Chip, trip: Journey) -> Schedule fails NoBeats
 
   passages = queue(contents, trip.calls)
   switches = trip.switches.map(switch => {
-    Switching { start: wheels.sample_from(switch.time, contents.rate), is_on: switch.is_on }
+    SwitchAtSample { start: wheels.sample_from(switch.time, contents.rate), is_on: switch.is_on }
   })
 
   Schedule { length: max(end, passages.last()?.end else 0), beats, passages, switches }

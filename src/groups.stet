@@ -6,9 +6,9 @@ import parallel
 import random
 import ./spectrum { Distance, Spectrum, distance, squared_difference }
 
-// Looking for a new example takes quadratic time, so it's done among this many random beats, and up
-// to this many that are unlike them.
-const sample_size = 1024
+// Looking for a new example takes quadratic time, so it's done among a panel of this many random
+// beats, and up to this many that are unlike them.
+const random_panel_size = 1024
 const max_outliers = 256
 
 // A beat that's this far from every example is of another kind. It's half as far as two pure tones.
@@ -49,32 +49,32 @@ pub fn choose(beats: [Spectrum], sizes: [Size], budget: Size, max_count: Size) -
 
   claim total_size(result, sizes) <= budget
 
-  sample = draw_sample(beats, sizes)
-  first = sample.positions
+  panel = draw_panel(beats, sizes)
+  first = panel.positions
       .filter(at => sizes[at] <= budget)
-      .min_by(at => total_distance(beats[at], sample))
+      .min_by(at => total_distance(beats[at], panel))
     else return []
 
   var bank = Bank { chosen: [first], spare: budget - sizes[first] }
-  bank.grow(beats, sizes, sample, max_count)
+  bank.grow(beats, sizes, panel, max_count)
   for _ in 0..max_rounds {
     if not bank.move_to_centers(beats, sizes) { break }
-    bank.grow(beats, sizes, sample, max_count)  // The new examples may have left more room.
+    bank.grow(beats, sizes, panel, max_count)  // The new examples may have left more room.
   }
 
   bank.chosen.sorted()
 }
 
 // Some beats that stand for them all.
-type Sample {
+type Panel {
   positions: List<Size>,
   spectra: List<Spectrum>,
   weights: List<Size>,  // how many beats each is the nearest to
 } where spectra.size == weights.size
 
 // Chance can miss a rare kind of beat, so this keeps adding the beat that's furthest from the
-// sample.
-fn draw_sample(beats: [Spectrum], sizes: [Size]) -> Sample {
+// panel.
+fn draw_panel(beats: [Spectrum], sizes: [Size]) -> Panel {
   var positions = random_positions(sizes)
   drawn = positions.map(at => beats[at])
   var nearest = parallel.map(beats, beat => closest(beat, drawn))
@@ -88,10 +88,10 @@ fn draw_sample(beats: [Spectrum], sizes: [Size]) -> Sample {
 
   var weights = List.filled(positions.size, Size(0))
   for number in nearest { weights[number] += 1 }
-  Sample { spectra: positions.map(at => beats[at]), positions, weights }
+  Panel { spectra: positions.map(at => beats[at]), positions, weights }
 }
 
-// Gives the sample's new member, which has that number, each beat that it's now the nearest to.
+// Gives the panel's new member, which has that number, each beat that it's now the nearest to.
 simd fn move_nearer(
   edit nearest: [Size],
   edit distances: [Distance],
@@ -110,26 +110,26 @@ simd fn move_nearer(
 fn random_positions(sizes: [Size]) -> List<Size> {
   var positions = List.filled_by(sizes.size, at => Size(at)), rng = random.new(1)
   rng.shuffle(edit positions)
-  positions.truncate(sample_size)
+  positions.truncate(random_panel_size)
   if sizes.find_min_by(size => size) is some(smallest) { positions.push(smallest) }
   positions.sort()
   positions.dedup()
   positions
 }
 
-simd fn total_distance(example: Spectrum, sample: Sample) -> Int {
+simd fn total_distance(example: Spectrum, panel: Panel) -> Int {
   var total = 0
-  for i, beat in sample.spectra { total += sample.weights[i] * distance(example, beat) }
+  for i, beat in panel.spectra { total += panel.weights[i] * distance(example, beat) }
   total
 }
 
 // How much closer the beats would come to an example, if this one were added.
-simd fn benefit(example: Spectrum, sample: Sample, distances: [Distance]) -> Int {
-  require distances.size == sample.spectra.size
+simd fn benefit(example: Spectrum, panel: Panel, distances: [Distance]) -> Int {
+  require distances.size == panel.spectra.size
 
   var total = 0
-  for i, beat in sample.spectra {
-    total += sample.weights[i] * max(distances[i] - distance(example, beat), 0)
+  for i, beat in panel.spectra {
+    total += panel.weights[i] * max(distances[i] - distance(example, beat), 0)
   }
 
   total
@@ -149,16 +149,16 @@ pub spec fn total_size(chosen: [Size], sizes: [Size]) -> Int {
 }
 
 // Keeps adding the beat that does the most good for each of its bytes.
-fn Bank.grow(edit self, beats: [Spectrum], sizes: [Size], sample: Sample, max_count: Size) {
+fn Bank.grow(edit self, beats: [Spectrum], sizes: [Size], panel: Panel, max_count: Size) {
   claim @budget(sizes) == (old self).budget(sizes)
 
   while @chosen.size < max_count {
     examples = @chosen.map(at => beats[at])
-    distances = sample.spectra.map(beat => least_distance(beat, examples))
+    distances = panel.spectra.map(beat => least_distance(beat, examples))
     spare = @spare
-    affordable = sample.positions.filter(at => sizes[at] <= spare)
+    affordable = panel.positions.filter(at => sizes[at] <= spare)
     worths = parallel.map(affordable, at => {
-      worth = F64(benefit(beats[at], sample, distances)) / F64(sizes[at])
+      worth = F64(benefit(beats[at], panel, distances)) / F64(sizes[at])
       is_favored =
         examples.size >= common_examples and least_distance(beats[at], examples) >= other_kind
       if is_favored { other_kind_factor * worth } else { worth }

@@ -27,12 +27,12 @@ test "the same beat isn't stored twice" {
 }
 
 test "in a long recording, each beat of the wheel's four gets an example" {
-  xs = List.filled_by(4 * sample_size, i => u8(i % 4 * 60))
+  xs = List.filled_by(4 * random_panel_size, i => u8(i % 4 * 60))
   expect chosen_points(xs, List.filled(xs.size, Size(10)), 40) == [0, 60, 120, 180]
 }
 
 test "the only beat that fits is found, however many there are" {
-  var sizes = List.filled(5 * sample_size, Size(10))
+  var sizes = List.filled(5 * random_panel_size, Size(10))
   at = each(0, 2222, 4444)
   sizes[at] = 9
   expect choose(List.filled(sizes.size, point(0)), sizes, 9, 256) == [at]

@@ -10,10 +10,14 @@ pub type Pace = Int where 0 <= it <= 50_000
 // The pace changes evenly from each point to the next.
 pub data Point { time: Milliseconds, pace: Pace }
 pub data Call { time: Milliseconds, passage: Size }
-pub data Switch { time: Milliseconds, is_on: Bool }
+pub data SwitchAtMillisecond { time: Milliseconds, is_on: Bool }
 
 // The points run from time 0 to the journey's end.
-pub data Journey { points: List<Point>, calls: List<Call>, switches: List<Switch> = [] }
+pub data Journey {
+  points: List<Point>,
+  calls: List<Call>,
+  switches: List<SwitchAtMillisecond> = [],
+}
   where points.size > 0
     and points[0].time == 0
     and every i in 1..points.size { points[i - 1].time <= points[i].time }
@@ -38,7 +42,7 @@ pub fn parse(text: Str, passage_count: Size) -> Journey fails Problem {
   claim if succeeds { result.calls.all(call => call.passage < passage_count) }
 
   var points: List<Point> = [Point { time: 0, pace: 0 }], calls = List<Call>()
-  var switches = List<Switch>(), now: Milliseconds = 0
+  var switches = List<SwitchAtMillisecond>(), now: Milliseconds = 0
   for index, line in text.lines() {
     invariant every switch in switches { switch.time <= now }
     invariant every i in 1..switches.size { switches[i - 1].time <= switches[i].time }
@@ -52,7 +56,7 @@ pub fn parse(text: Str, passage_count: Size) -> Journey fails Problem {
     match action {
       :pace(pace) => points.push(Point { time, pace })
       :passage(passage) => calls.push(Call { time, passage })
-      :sound(is_on) => switches.push(Switch { time, is_on })
+      :sound(is_on) => switches.push(SwitchAtMillisecond { time, is_on })
     }
   }
 

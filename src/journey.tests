@@ -62,7 +62,7 @@ test "the first bad line is named, counting every line" (mistake: Mistake) {
 
 test "reads back any lines that are in order" (lines: List<(Milliseconds, Action)>) {
   var text = "0 pace 0\n", points = List.filled(2, Point { time: 0, pace: 0 }), calls = List<Call>()
-  var switches = List<Switch>()
+  var switches = List<SwitchAtMillisecond>()
   for (time, action) in lines.sorted_by(line => line.0) {
     match action {
       :pace(pace) => {
@@ -75,7 +75,7 @@ test "reads back any lines that are in order" (lines: List<(Milliseconds, Action
       }
       :sound(is_on) => {
         text.add("{ThreePlaces.units(time)} sound {if is_on { "on" } else { "off" }}\n")
-        switches.push(Switch { time, is_on })
+        switches.push(SwitchAtMillisecond { time, is_on })
       }
     }
   }

@@ -31,11 +31,11 @@ pub fn Track.add_beat(edit self, start: Size, timbre: Timbre, level: F64 = 5000.
   @add_noise(start, @rate * 2 / 5, timbre.cutoff, seconds => level * (-seconds / decay).exp())
 }
 
-pub fn Track.add_background(edit self, cutoff: F64, level: F64) {
+pub fn Track.add_steady_noise(edit self, cutoff: F64, level: F64) {
   @add_noise(0, @signal.size, cutoff, _ => level)
 }
 
-// Unlike a background's, its samples have a normal distribution, so a few are much larger.
+// Unlike steady noise, it has a normal distribution, so a few samples are much larger.
 pub fn Track.add_hiss(edit self, level: F64) {
   for at in 0..@signal.size { @signal[at] += level * @rng.normal() }
 }

@@ -31,11 +31,11 @@ claim before save_image(output, bytes) {
   any cli.read<Command>(_, _, _, _, _) returned command {
     command is :pack(file, options)
       and output.path() == options.out.path()
-      and any packer.pack(recording, starts, marked, limits, steady) returned contents {
+      and any packer.pack(recording, starts, marked, limits, background_span) returned contents {
         image.decode(bytes) == contents
           and starts == onsets.find(recording, options.rise)
           and marks.are_kept_in(options.marked, marked, recording.rate)
-          and is_background_of(options, steady, recording.rate)
+          and is_background_of(options, background_span, recording.rate)
           and limits.bank_rate == options.bank_rate
           and limits.memory == options.memory.bytes
           and any io.read(from, _) returned input {
@@ -45,9 +45,9 @@ claim before save_image(output, bytes) {
   }
 }
 
-spec fn is_background_of(options: PackOptions, steady: Span?, rate: Int) -> Bool {
-  mark = options.background else return steady is none
-  steady is some(span) and mark.is_kept_as(span, rate)
+spec fn is_background_of(options: PackOptions, background_span: Span?, rate: Int) -> Bool {
+  mark = options.background else return background_span is none
+  background_span is some(span) and mark.is_kept_as(span, rate)
 }
 
 // So the file has each detected beat on its own sample, and each marked sample in a passage.
@@ -227,7 +227,7 @@ fn pack(file: cli.File, options: PackOptions) {
   }
 
   starts = onsets.find(recording, options.rise)
-  steady = options.background.map(mark => {
+  background_span = options.background.map(mark => {
     marks.background(mark, rate, length, marked, starts) catch problem {
       fail bad_input(report.bad_background(mark, problem, length, rate))
     }
@@ -238,7 +238,7 @@ fn pack(file: cli.File, options: PackOptions) {
   }
 
   limits = packer.Settings { memory: options.memory.bytes, bank_rate: options.bank_rate }
-  contents = packer.pack(recording, starts, marked, limits, steady) catch least {
+  contents = packer.pack(recording, starts, marked, limits, background_span) catch least {
     fail cannot_do(report.too_large(least, limits.memory))
   }
 

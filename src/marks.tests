@@ -38,26 +38,27 @@ test "the passages hold the marked samples and no others" (pairs: List<(u8, u8)>
 }
 
 // There's a beat on sample 4000, and a passage from sample 8000 to 12,000.
-fn steady(text: Str, rate: Rate = 8000) -> (Samples, Samples) {
+fn background_of(text: Str, rate: Rate = 8000) -> (Samples, Samples) {
   mark = Mark.read(text) else panic("a valid mark")
   span = background(mark, rate, 16_000, [Span { start: 8000, end: 12_000 }], [4000])
   (span.start, span.end)
 }
 
 test "a background may touch a beat, a mark or the end, but not go a sample further" {
-  expect steady("0-0.5") == (0, 4000)
-  expect steady("0.500125-1") == (4001, 8000)
-  expect steady("1.5-2") == (12_000, 16_000)
-  for text in ["0-0.500125", "0.5-1"] { expect steady(text) fails :holds_a_beat(4000) }
+  expect background_of("0-0.5") == (0, 4000)
+  expect background_of("0.500125-1") == (4001, 8000)
+  expect background_of("1.5-2") == (12_000, 16_000)
+  for text in ["0-0.500125", "0.5-1"] { expect background_of(text) fails :holds_a_beat(4000) }
   for text in ["0.6-1.000125", "1.499875-2", "1.1-1.3", "0.6-2"] {
-    expect steady(text) fails :overlaps_a_mark
+    expect background_of(text) fails :overlaps_a_mark
   }
 
-  for text in ["1.5-2.000125", "3-9e12"] { expect steady(text) fails :past_the_end }
+  for text in ["1.5-2.000125", "3-9e12"] { expect background_of(text) fails :past_the_end }
 }
 
 test "a background lasts 0.1 s, as it's written or in samples" {
-  expect steady("0-0.1") == (0, 800) and steady("0-0.09999") == (0, 800)
-  expect steady("0-0.1", 11_025) == (0, 1102) and steady("0.03-0.13", 22_050) == (662, 2866)
-  expect steady(each("0-0.0999", "0-0.00001")) fails :too_short
+  expect background_of("0-0.1") == (0, 800) and background_of("0-0.09999") == (0, 800)
+  expect background_of("0-0.1", 11_025) == (0, 1102)
+    and background_of("0.03-0.13", 22_050) == (662, 2866)
+  expect background_of(each("0-0.0999", "0-0.00001")) fails :too_short
 }

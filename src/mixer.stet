@@ -45,14 +45,14 @@ pub data Voice {
 }
 
 // Whether the sound is on from that sample, until it's switched again.
-pub data Switching { start: Time, is_on: Bool }
+pub data SwitchAtSample { start: Time, is_on: Bool }
 
 // When each sound is played, at one speed or on one journey.
 pub type Schedule {
   pub readonly length: Time,
   pub readonly beats: List<Voice>,
   pub readonly passages: List<Voice>,
-  pub readonly switches: List<Switching>,
+  pub readonly switches: List<SwitchAtSample>,
 }
   claim are_in_order(@beats) and are_in_order(@passages)
   claim every i in 1..@switches.size { @switches[i - 1].start <= @switches[i].start }
@@ -162,7 +162,7 @@ pub spec fn output_at(contents: Chip, plan: Schedule, at: Int) -> Int {
 }
 
 // The last switch by that time decides, and the sound is on until the first.
-spec fn is_off_at(switches: [Switching], at: Int) -> Bool {
+spec fn is_off_at(switches: [SwitchAtSample], at: Int) -> Bool {
   switches.last_where(switch => switch.start <= at) is some(latest) and not latest.is_on
 }
 
@@ -391,7 +391,7 @@ fn fill_with_background(edit sums: [Int], from: Time, contents: Chip, wave: [i16
 }
 
 // Silences a block that begins at `from`, wherever the sound is off.
-fn clear_while_off(edit sums: [Int], from: Time, switches: [Switching]) {
+fn clear_while_off(edit sums: [Int], from: Time, switches: [SwitchAtSample]) {
   proved require every i in 1..switches.size { switches[i - 1].start <= switches[i].start }
 
   claim every i, sum in sums {

@@ -12,7 +12,7 @@ import ./filters { Filters, PerBand, RunningFilters, bands }
 
 const hop_ms = 5
 const window_hops = 4     // Loudness is compared over this many hops, before and after a moment.
-const lead_in_hops = 100  // The background before a recording is guessed from this many.
+const lead_in_hops = 100  // The sound before a recording is guessed from this many.
 const hops_per_task = 2048
 
 // A beat is looked for from this many hops before its peak, to a window after it.
@@ -28,10 +28,10 @@ pub fn find(recording: Recording, min_rise: F64) -> List<Samples> {
   claim every i in 1..result.size { result[i - 1] < result[i] }
   claim every start in result { start < recording.samples.size }
 
-  bank = Filters(recording.rate)
+  band_filters = Filters(recording.rate)
   hop = audio.samples_in(hop_ms, recording.rate)
-  strays = strays_in(recording, bank, window_hops * hop)
-  envelope = Envelope.measure(recording.samples, bank, strays, hop)
+  strays = strays_in(recording, band_filters, window_hops * hop)
+  envelope = Envelope.measure(recording.samples, band_filters, strays, hop)
   rises = parallel.filled_by(envelope.powers.size, at => {
     step = envelope.step_at(at)
     window = recording.samples[at * hop..].first_items(window_hops * hop)
@@ -44,14 +44,20 @@ pub fn find(recording: Recording, min_rise: F64) -> List<Samples> {
     to = min((peak + window_hops) * hop, recording.samples.size)
     measured = envelope.step_at(peak)
     step = strays?.step_for_start(measured, recording.rate, min_rise) else measured
-    Samples(exact_start(recording.samples, bank, strays, from, to, step))
+    Samples(exact_start(recording.samples, band_filters, strays, from, to, step))
   })
 }
 
 // Returns filters that are ready for the sample at `position`.
-fn running_at(samples: [i16], bank: Filters, strays: Strays?, position: Size) -> RunningFilters {
-  from = max(position - bank.settling_time, 0)
-  var running = RunningFilters(bank, strays?.resting_level(samples[from..]) else samples[from])
+fn running_at(
+  samples: [i16],
+  band_filters: Filters,
+  strays: Strays?,
+  position: Size,
+) -> RunningFilters {
+  from = max(position - band_filters.settling_time, 0)
+  var running =
+    RunningFilters(band_filters, strays?.resting_level(samples[from..]) else samples[from])
   for sample in samples[from..position] { _ = running.next(sample) }
   running
 }
@@ -82,7 +88,7 @@ fn find_peaks(rises: [F32], min_rise: F64) -> List<Size> {
 // louder power is lowest.
 fn exact_start(
   samples: [i16],
-  bank: Filters,
+  band_filters: Filters,
   strays: Strays?,
   from: Size,
   to: Size,
@@ -97,12 +103,12 @@ fn exact_start(
     if step.after[band] <= step.before[band] { continue }
 
     // A wider band has more independent samples, so its evidence counts for more.
-    weight = bank.width(band)
+    weight = band_filters.width(band)
     slope[band] = weight * (1.0 / step.before[band] - 1.0 / step.after[band])
     toll += weight * (step.after[band] / step.before[band]).ln()
   }
 
-  var running = running_at(samples, bank, strays, from)
+  var running = running_at(samples, band_filters, strays, from)
   var total = F64(0), lowest = F64(0), start = from
   for at in from..to {
     if total < lowest { (lowest, start) = (total, at) }
@@ -130,26 +136,26 @@ fn Step.decibels(self, rate: Rate) -> F32 {
 
 type Envelope {
   powers: List<PerBand>,  // each band's mean power in each whole hop
-  background: PerBand,    // stands for the hops before the recording began
+  before_start: PerBand,  // stands for the hops before the recording began
 }
 
-fn Envelope.measure(samples: [i16], bank: Filters, strays: Strays?, hop: Size) -> Envelope {
+fn Envelope.measure(samples: [i16], band_filters: Filters, strays: Strays?, hop: Size) -> Envelope {
   claim result.powers.size == samples.size / hop
 
   var powers = List.filled(samples.size / hop, [F32(0); bands])
   powers.parallel_chunks(hops_per_task, (first, edit part) => {
-    var running = running_at(samples, bank, strays, first * hop)
+    var running = running_at(samples, band_filters, strays, first * hop)
     for i, edit power in part { power = running.mean_power(samples.chunk(first + i, hop)) }
   })
 
   // With silence there instead, any recording with some hiss would begin with a beat.
   lead_in = powers.first_items(lead_in_hops).chunks(window_hops).map(window => mean_of(window))
-  background = lead_in.min_by(power => power.sum(p => p.ln())) else [filters.power_floor; bands]
-  Envelope { powers, background }
+  before_start = lead_in.min_by(power => power.sum(p => p.ln())) else [filters.power_floor; bands]
+  Envelope { powers, before_start }
 }
 
 fn Envelope.step_at(self, at: Size) -> Step {
-  var earlier = [@background; window_hops]
+  var earlier = [@before_start; window_hops]
   for back in 0..min(window_hops, at) { earlier[back] = @powers[at - 1 - back] }
 
   // Less than a window is too short to tell a beat from chance.

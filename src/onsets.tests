@@ -25,8 +25,8 @@ test "a beat may start on the first sample, or just after it" {
 
 test "loud and soft beats are found to within 2 ms through rumble, hiss and hum" {
   var track = Track(22_050, 66_150, seed: u64(each(1..6)))
-  track.add_background(40.0, 1500.0)
-  track.add_background(10_000.0, 200.0)
+  track.add_steady_noise(40.0, 1500.0)
+  track.add_steady_noise(10_000.0, 200.0)
   track.add_tone(0, 66_150, 50.0, 1000.0)
   starts = List.filled_by(10, i => 3000 + 6011 * i)
   for i, start in starts {
@@ -62,7 +62,7 @@ test "a beat is found on either side of the seam between two tasks" {
   seam = hops_per_task * audio.samples_in(hop_ms, 4000)
   start = seam + each(-25, -1, 0, 1, 25)
   var track = Track(4000, seam + 2000)
-  track.add_background(2000.0, 20.0)
+  track.add_steady_noise(2000.0, 20.0)
   track.add_beat(start, :bright)
   expect find(track.recording(), usual_rise) == [start]
 }
@@ -75,7 +75,7 @@ test "steady sounds have no beats" {
   }
 
   var track = Track(16_000, 160_000)
-  track.add_background(each(40.0, 800.0, 8000.0), 2000.0)
+  track.add_steady_noise(each(40.0, 800.0, 8000.0), 2000.0)
   expect find(track.recording(), usual_rise) == []
 }
 

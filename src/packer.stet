@@ -15,14 +15,13 @@ pub fn TooLarge.needed(self) -> Int {
   image.frame_size + @score + @passages + @background + @smallest_example
 }
 
-// The starts and the marked passages have to be in order, and inside the recording. `steady` is the
-// stretch to keep as the background.
+// The starts and the marked passages have to be in order, and inside the recording.
 pub fn pack(
   recording: Recording,
   starts: [Samples],
   marked: [Span],
   settings: Settings,
-  steady: Span? = none,
+  background_span: Span? = none,
 ) -> Chip fails TooLarge {
   proved require audio.are_in_order(marked)
 
@@ -56,7 +55,7 @@ pub fn pack(
 
   // The background is stored whole, and only if it was asked for.
   claim if succeeds {
-    if steady is some(span) {
+    if background_span is some(span) {
       cutter = Sampler(recording.rate, settings.bank_rate)
       result.background?.length == span.length()
         and result.background == cut_background(recording, span, cutter)
@@ -85,7 +84,7 @@ pub fn pack(
   cutter = Sampler(recording.rate, settings.bank_rate)
   measured = beats.measure(recording, starts, marked, cutter)
   passages = cut_passages(recording, marked, cutter)
-  background = steady.map(span => cut_background(recording, span, cutter))
+  background = background_span.map(span => cut_background(recording, span, cutter))
   candidates = fit_to_store(measured)
 
   // Nothing else is ever dropped to save memory, so the examples get what's left.

@@ -20,8 +20,8 @@ fn engine() -> Track {
   track
 }
 
-fn packed(track: Track, memory: Size, marked: [Span] = [], steady: Span? = none) -> Chip {
-  pack(track.recording(), starts, marked, Settings { memory, bank_rate: 8000 }, steady)
+fn packed(track: Track, memory: Size, marked: [Span] = [], background_span: Span? = none) -> Chip {
+  pack(track.recording(), starts, marked, Settings { memory, bank_rate: 8000 }, background_span)
 }
 
 test "with room for three examples, each kind of beat gets its own" {
@@ -192,7 +192,7 @@ test "any recording either fits or is refused" (runs: List<(i16, u8)>, memory: B
 test "the bank stops at the 256 examples that a cue can name" {
   set_time_limit(120s)
   var track = Track(1000, 300 * 20)
-  track.add_background(400.0, 3000.0)
+  track.add_steady_noise(400.0, 3000.0)
   many = List.filled_by(300, i => Samples(20 * i))
   expect pack(track.recording(), many, [], Settings {
     memory: 1 << 20,
@@ -292,7 +292,7 @@ test "a marked tone keeps its sound, whatever its pitch and the bank's rate" {
 
 test "the background stays whole however tight the memory, and the examples get the rest" {
   memory = each(2200, 6500, 100_000)
-  contents = packed(engine(), memory + 905, steady: Span { start: 1500, end: 2400 })
+  contents = packed(engine(), memory + 905, background_span: Span { start: 1500, end: 2400 })
   expect contents.background?.codes == engine().recording().samples[1500..2400].map(mulaw.compress)
   expect Chip { ..contents, background: none } == packed(engine(), memory)
 }
@@ -309,7 +309,7 @@ test "a background gets the rate that a mark would" {
 
 test "in a thinned bank, no trace of the sounds beside the background gets into it" {
   var track = Track(44_100, 7000)
-  track.add_background(500.0, 100.0)
+  track.add_steady_noise(500.0, 100.0)
   span = Span { start: 1000, end: 6000 }
   settings = Settings { memory: 8000, bank_rate: 11_025 }
   without = pack(track.recording(), [], [], settings, span)

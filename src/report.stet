@@ -4,7 +4,7 @@ import ./chip { Chip }
 import ./image
 import ./journey
 import ./marks { BadBackground, BadMark, Mark }
-import ./mixer { Schedule, Switching, Time, Voice }
+import ./mixer { Schedule, SwitchAtSample, Time, Voice }
 import ./packer { TooLarge }
 
 // Rounds down to the millisecond.
@@ -102,7 +102,7 @@ pub fn score(plan: Schedule, rate: Rate) -> Text {
 // Whether none of the voices, which are in order, starts before that time.
 fn leads(start: Time, voices: [Voice]) -> Bool { voices.is_empty() or start <= voices[0].start }
 
-fn switch_line(switch: Switching, rate: Rate) -> Text {
+fn switch_line(switch: SwitchAtSample, rate: Rate) -> Text {
   state = if switch.is_on { "on" } else { "off" }
   "{switch.start}\t{seconds(switch.start, rate)}\tsound {state}\t-\n"
 }

@@ -11,7 +11,7 @@ type Strays {
 }
 
 // Only an 8-bit recording has any, so nothing else in this file applies to another.
-fn strays_in(recording: Recording, bank: Filters, window_length: Size) -> Strays? {
+fn strays_in(recording: Recording, band_filters: Filters, window_length: Size) -> Strays? {
   if not recording.was_eight_bit { return none }
 
   // At worst a few add up to one large click. Many are rounding noise, with a twelfth of a step's
@@ -20,7 +20,7 @@ fn strays_in(recording: Recording, bank: Filters, window_length: Size) -> Strays
   count = max(F64(max_strays), (F64(window_length) / 12.0).sqrt())
   var click = List.filled(window_length, i16(0))
   click[0] = i16((count * F64(size)).round().to_int() else panic("it's finite"))
-  var running = RunningFilters(bank, resting_level: 0)
+  var running = RunningFilters(band_filters, resting_level: 0)
   Strays { size, power: running.mean_power(click) }
 }
 
