@@ -42,7 +42,7 @@ Your own recording can be any PCM or float WAV file, and is mixed down to mono. 
 | `play --speed PERCENT` | It sets the wheel speed, from 1 to 10000. | 100 |
 | `drive --score` | It lists every start and sound line, with the silenced beats too, in place of `-o`. | off |
 
-If you repeat an option, the last one wins, except that each `--mark` adds a passage. Sizes are always in bytes, so `--memory 512Kb` means kilobytes, and not the kilobits that chips are sold in.
+If you repeat an option, the last one wins, except that every `--mark` counts. Sizes are always in bytes, so `--memory 512Kb` means kilobytes, and not the kilobits that chips are sold in.
 
 ## Journeys
 A journey is a text file for `drive`. Each line sets the pace of the beats, calls a passage, or switches the sound off or on.
